@@ -1,0 +1,25 @@
+# Notes
+
+## Open questions about the spec
+SPEC.md is a short brief, so these were decided here. The owner may want them otherwise.
+
+- **May any earlier card go on any later one?** Here the suits have to match too. Without suits, a
+  simple strategy won every trial deal, even with only two columns.
+- **Which card may be filed?** The earliest of its suit that's still unfiled, by today's cutoff,
+  counting those in the stock. So a rollover changes which card is due, and what's already filed
+  never blocks a suit.
+- **How far does a draw move the cutoff?** Twenty years. The deck has a card for each suit and
+  decade, so at ten years a card that's about to roll over could always be filed first, and
+  rollovers would hardly ever break a run.
+- **What does it mean to hold the calendar back?** A hold is a draw that leaves the cutoff where it
+  is. It never winds the cutoff backward. There are three to a deal.
+
+## Rules that must always hold
+1. The year on a card is the one that the cutoff gives it now, and it's the year that every move is
+   judged by.
+2. A rollover never moves a card.
+3. I can lift a run only if it's in order right now, and a legal move is never refused.
+4. No card is lost or doubled, and I win only when the whole deck is filed.
+5. Every draw advances the cutoff unless I spend a hold, and I never get more than my three holds.
+6. A move that's refused costs me nothing, and undo puts everything back.
+7. Every deal that I'm given can be won.
