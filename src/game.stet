@@ -1,0 +1,92 @@
+// The rules of the game. This module knows nothing about the screen.
+import ./cards { Card, Cutoff, deck_size }
+
+pub const column_count = 4
+pub const first_cutoff = 1950
+const opening_rows = 3
+
+pub type Column = Int where 0 <= it < column_count
+
+// Takes the last `count` cards of one column to the end of another.
+pub data Shift { from: Column, count: Size, to: Column }
+
+pub type Move = shift(Shift) | file(Column)
+
+pub type Refusal = no_card | same_column | out_of_order | does_not_fit | not_earliest
+
+// The last card of a column is the uncovered one.
+pub type Game {
+  pub readonly columns: [List<Card>; column_count],
+  pub readonly stock: List<Card>,
+  pub readonly filed: List<Card> = [],
+  pub readonly cutoff: Cutoff = first_cutoff,
+}
+
+// Deals the first cards of `order` column by column. The rest are the stock.
+pub fn Game.new(order: [Card]) -> Game {
+  require order.size == deck_size
+
+  Game {
+    columns: [
+      order[..opening_rows],
+      order[opening_rows..2 * opening_rows],
+      order[2 * opening_rows..3 * opening_rows],
+      order[3 * opening_rows..4 * opening_rows],
+    ],
+    stock: order[4 * opening_rows..],
+  }
+}
+
+pub fn Game.is_won(self) -> Bool { @stock.is_empty() and @columns.all(pile => pile.is_empty()) }
+
+// How many cards at the end of a column are in order right now, and so can be lifted together.
+pub fn Game.run_size(self, column: Column) -> Size {
+  pile = @columns[column]
+  for at in reverse 1..pile.size {
+    if not pile[at].fits_on(pile[at - 1], @cutoff) { return pile.size - at }
+  }
+
+  pile.size
+}
+
+// Whether no unfiled card of this one's suit is earlier.
+pub fn Game.is_due(self, card: Card) -> Bool {
+  not has_earlier(@stock, card, @cutoff)
+    and not @columns.any(pile => has_earlier(pile, card, @cutoff))
+}
+
+fn has_earlier(pile: [Card], card: Card, cutoff: Cutoff) -> Bool {
+  pile.any(other => other.fits_on(card, cutoff))
+}
+
+// Why a move can't be played, or none if it can.
+pub fn Game.refusal(self, move: Move) -> Refusal? {
+  match move {
+    :shift(shift) => @shift_refusal(shift)
+    :file(column) => {
+      card = @columns[column].last() else return :no_card
+      if @is_due(card) { none } else { :not_earliest }
+    }
+  }
+}
+
+fn Game.shift_refusal(self, shift: Shift) -> Refusal? {
+  pile = @columns[shift.from]
+  if shift.count == 0 or shift.count > pile.size { return :no_card }
+  if shift.from == shift.to { return :same_column }
+  if shift.count > @run_size(shift.from) { return :out_of_order }
+
+  below = try @columns[shift.to].last()
+  if pile[pile.size - shift.count].fits_on(below, @cutoff) { none } else { :does_not_fit }
+}
+
+pub fn Game.play(edit self, move: Move) {
+  if @refusal(move) is some(reason) { fail reason }
+  match move {
+    :shift(shift) => {
+      run = @columns[shift.from].split_off(@columns[shift.from].size - shift.count)
+      @columns[shift.to].append(run)
+    }
+    :file(column) => @filed.push(@columns[column].remove(@columns[column].size - 1))
+  }
+}

@@ -1,0 +1,71 @@
+import ./cards { Suit }
+
+// The card whose year ends in these digits. The last of them gives its suit.
+pub fn card(digits: cards.TwoDigits) -> Card {
+  suit = Suit.all.first_where(suit => suit.last_digit == digits % 10) else panic("no such card")
+  Card { suit, digits }
+}
+
+fn pile(years: Str) -> List<Card> {
+  years.words().map(word => card(word.to_int() else panic("not a year")))
+}
+
+// A position such as "91 61 | 73 | | 08", in which the cards that aren't named have been filed.
+pub fn position(columns: Str, stock: Str = "", cutoff: Cutoff = 1950) -> Game {
+  piles = columns.split('|').map(years => pile(years))
+  unfiled = pile("{columns.replace("|", " ")} {stock}")
+  Game {
+    columns: [piles[0], piles[1], piles[2], piles[3]],
+    stock: pile(stock),
+    filed: cards.deck().filter(each_card => not unfiled.has(each_card)),
+    cutoff,
+  }
+}
+
+fn shift(from: Column, count: Size, to: Column) -> Move { :shift(Shift { from, count, to }) }
+
+test "a deal has three cards in each column, and the rest in the stock" {
+  game = Game.new(cards.deck())
+  expect game.columns == position("01 11 21 | 31 41 51 | 61 71 81 | 91 03 13").columns
+  expect game.stock == cards.deck()[12..] and game.cutoff == 1950 and not game.is_won()
+}
+
+test "a run goes on any later card of its suit, or on an empty column" {
+  var game = position("53 91 61 | 31 | | 08")
+  game.play(shift(0, 2, 1))
+  expect game == position("53 | 31 91 61 | | 08")
+  game.play(shift(1, 2, 2))
+  expect game == position("53 | 31 | 91 61 | 08")
+}
+
+test "a shift is refused with its reason" {
+  game = position("53 91 61 | 81 | | 08")
+  expect game.refusal(shift(0, 2, 1)) == :does_not_fit
+  expect game.refusal(shift(0, 1, 3)) == :does_not_fit
+  expect game.refusal(shift(0, 3, 2)) == :out_of_order
+  expect game.refusal(shift(0, 1, 0)) == :same_column
+  expect game.refusal(each(shift(2, 1, 0), shift(0, 0, 2), shift(0, 4, 2))) == :no_card
+}
+
+test "the same cards are a run at one cutoff and not at another" {
+  expect position("01 81 61 |||", cutoff: 1950).run_size(0) == 3
+  expect position("01 81 61 |||", cutoff: 1970).run_size(0) == 1
+  expect position("01 81 61 |||", cutoff: 1990).run_size(0) == 2
+  expect position("01 81 61 |||", cutoff: 2010).run_size(0) == 3
+}
+
+test "only the earliest unfiled card of a suit is filed, wherever the others are" {
+  game = position("61 53 | 71 | 76 |", stock: "56 08 18 28")
+  expect game.refusal(:file(0)) is none
+  expect game.refusal(:file(1)) == :not_earliest and game.refusal(:file(2)) == :not_earliest
+  expect game.refusal(:file(3)) == :no_card
+  expect position("61 53 | 71 ||", cutoff: 1970).refusal(:file(1)) is none
+}
+
+test "filing the last card wins" {
+  var game = position("01 61 |||")
+  game.play(:file(0))
+  expect not game.is_won()
+  game.play(:file(0))
+  expect game.is_won() and game.filed.size == 40
+}
