@@ -3,6 +3,8 @@ import ./cards { Card, Cutoff, deck_size }
 
 pub const column_count = 4
 pub const first_cutoff = 1950
+pub const years_per_draw = 20
+pub const holds_per_deal = 3
 const opening_rows = 3
 
 pub type Column = Int where 0 <= it < column_count
@@ -10,9 +12,17 @@ pub type Column = Int where 0 <= it < column_count
 // Takes the last `count` cards of one column to the end of another.
 pub data Shift { from: Column, count: Size, to: Column }
 
-pub type Move = shift(Shift) | file(Column)
+// A hold is a draw that leaves the cutoff where it is.
+pub type Move = shift(Shift) | file(Column) | draw | hold
 
-pub type Refusal = no_card | same_column | out_of_order | does_not_fit | not_earliest
+pub type Refusal =
+  | no_card
+  | same_column
+  | out_of_order
+  | does_not_fit
+  | not_earliest
+  | no_stock
+  | no_holds
 
 // The last card of a column is the uncovered one.
 pub type Game {
@@ -20,6 +30,7 @@ pub type Game {
   pub readonly stock: List<Card>,
   pub readonly filed: List<Card> = [],
   pub readonly cutoff: Cutoff = first_cutoff,
+  pub readonly holds_left: Size = holds_per_deal,
 }
 
 // Deals the first cards of `order` column by column. The rest are the stock.
@@ -38,6 +49,13 @@ pub fn Game.new(order: [Card]) -> Game {
 }
 
 pub fn Game.is_won(self) -> Bool { @stock.is_empty() and @columns.all(pile => pile.is_empty()) }
+
+pub fn Game.draws_left(self) -> Size { @stock.size / column_count }
+
+// Whether this card would change century at the next draw.
+pub fn Game.is_about_to_roll(self, card: Card) -> Bool {
+  @draws_left() > 0 and card.rolls_over(@cutoff, @cutoff + years_per_draw)
+}
 
 // How many cards at the end of a column are in order right now, and so can be lifted together.
 pub fn Game.run_size(self, column: Column) -> Size {
@@ -67,6 +85,9 @@ pub fn Game.refusal(self, move: Move) -> Refusal? {
       card = @columns[column].last() else return :no_card
       if @is_due(card) { none } else { :not_earliest }
     }
+    :draw | :hold if @stock.is_empty() => :no_stock
+    :hold if @holds_left == 0 => :no_holds
+    :draw | :hold => none
   }
 }
 
@@ -88,5 +109,17 @@ pub fn Game.play(edit self, move: Move) {
       @columns[shift.to].append(run)
     }
     :file(column) => @filed.push(@columns[column].remove(@columns[column].size - 1))
+    :draw => {
+      deal_row(edit @stock, edit @columns)
+      @cutoff += years_per_draw
+    }
+    :hold => {
+      deal_row(edit @stock, edit @columns)
+      @holds_left -= 1
+    }
   }
+}
+
+fn deal_row(edit stock: List<Card>, edit columns: [List<Card>; column_count]) {
+  for edit pile in columns { pile.push(stock.remove(0)) }
 }

@@ -69,3 +69,28 @@ test "filing the last card wins" {
   game.play(:file(0))
   expect game.is_won() and game.filed.size == 40
 }
+
+test "a draw deals a card to each column, and its rollover breaks a run without moving it" {
+  var game = position("01 81 61 | 53 | |", stock: "51 73 76 78")
+  expect game.is_about_to_roll(card(61)) and not game.is_about_to_roll(card(81))
+  game.play(:draw)
+  expect game == position("01 81 61 51 | 53 73 | 76 | 78", cutoff: 1970)
+  expect game.run_size(0) == 2 and game.run_size(1) == 2
+  expect not game.is_about_to_roll(card(81))
+}
+
+test "a hold deals the same cards, and keeps the run whole" {
+  var game = position("01 81 61 | 53 | |", stock: "51 73 76 78")
+  game.play(:hold)
+  expect game == Game { ..position("01 81 61 51 | 53 73 | 76 | 78"), holds_left: 2 }
+  expect game.run_size(0) == 4 and game.run_size(1) == 1
+}
+
+test "there are seven draws, of which three may be holds" {
+  var game = Game.new(cards.deck())
+  for _ in 0..3 { game.play(:hold) }
+  expect game.play(:hold) fails :no_holds
+  for _ in 0..4 { game.play(:draw) }
+  expect game.cutoff == 2030 and game.columns.all(column => column.size == 10)
+  expect game.play(each(Move.draw, :hold)) fails :no_stock
+}
