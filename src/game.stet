@@ -1,4 +1,6 @@
 // The rules of the game. This module knows nothing about the screen.
+part game_rules
+
 import ./cards { Card, Cutoff, deck_size }
 
 pub const column_count = 4
@@ -32,10 +34,16 @@ pub type Game {
   pub readonly cutoff: Cutoff = first_cutoff,
   pub readonly holds_left: Size = holds_per_deal,
 }
+  claim @stock.size <= 28 and @stock.size % 4 == 0 and @holds_left <= 3
+
+  // Each of the seven draws that has been made has cost either twenty years or one of three holds.
+  claim @cutoff == 1950 + 20 * ((7 - @stock.size / 4) - (3 - @holds_left))
 
 // Deals the first cards of `order` column by column. The rest are the stock.
 pub fn Game.new(order: [Card]) -> Game {
   require order.size == deck_size
+  claim result.filed.is_empty() and result.cutoff == 1950 and result.holds_left == 3
+  claim every card: Card { copies(result, card) == order.count_of(card) }
 
   Game {
     columns: [
@@ -48,7 +56,13 @@ pub fn Game.new(order: [Card]) -> Game {
   }
 }
 
-pub fn Game.is_won(self) -> Bool { @stock.is_empty() and @columns.all(pile => pile.is_empty()) }
+pub fn Game.is_won(self) -> Bool {
+  claim if result {
+    every card: Card { @filed.count_of(card) == copies(self, card) }
+  }
+
+  @stock.is_empty() and @columns.all(pile => pile.is_empty())
+}
 
 pub fn Game.draws_left(self) -> Size { @stock.size / column_count }
 
@@ -59,6 +73,11 @@ pub fn Game.is_about_to_roll(self, card: Card) -> Bool {
 
 // How many cards at the end of a column are in order right now, and so can be lifted together.
 pub fn Game.run_size(self, column: Column) -> Size {
+  claim result <= @columns[column].size
+  claim every count in 0..=@columns[column].size {
+    ends_in_run(@columns[column], count, @cutoff) == (count <= result)
+  }
+
   pile = @columns[column]
   for at in reverse 1..pile.size {
     if not pile[at].fits_on(pile[at - 1], @cutoff) { return pile.size - at }
@@ -79,6 +98,8 @@ fn has_earlier(pile: [Card], card: Card, cutoff: Cutoff) -> Bool {
 
 // Why a move can't be played, or none if it can.
 pub fn Game.refusal(self, move: Move) -> Refusal? {
+  claim (result is none) == is_legal(self, move)
+
   match move {
     :shift(shift) => @shift_refusal(shift)
     :file(column) => {
@@ -102,6 +123,13 @@ fn Game.shift_refusal(self, shift: Shift) -> Refusal? {
 }
 
 pub fn Game.play(edit self, move: Move) {
+  claim succeeds == is_legal(old self, move)
+  claim if fails { self == old self } else { is_outcome(old self, move, self) }
+
+  // No card is lost or doubled, and the calendar never runs backward.
+  claim every card: Card { copies(self, card) == copies(old self, card) }
+  claim @cutoff >= old @cutoff and @holds_left <= old @holds_left
+
   if @refusal(move) is some(reason) { fail reason }
   match move {
     :shift(shift) => {
