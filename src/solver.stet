@@ -1,0 +1,92 @@
+// Looks for a way to win, with every card in the stock in view.
+import ./game { Game, Move, Shift, column_count }
+
+// These decide which shuffles are solved, so changing them or `clutter` changes numbered deals.
+const positions_between_draws = 120
+const lines_kept_at_a_draw = 6
+
+// A position, and the moves that led to it.
+type Line { game: Game, moves: List<Move>, clutter: Int }
+
+fn Line.then(self, move: Move) -> Line? {
+  if @game.refusal(move) is not none { return none }
+  var next = copy @game
+  next.play(move) catch _ { panic("the move is legal") }
+  Line { clutter: clutter(next), game: next, moves: @moves + [move] }
+}
+
+// Returns moves that win. The search isn't complete, so none doesn't mean that there aren't any.
+pub fn solve(start: Game) -> List<Move>? {
+  var lines: List<Line> = [Line { game: start, moves: [], clutter: clutter(start) }]
+  while not lines.is_empty() {
+    tidiest = explore(lines).sorted_by(line => line.clutter)
+    if tidiest.first_where(line => line.game.is_won()) is some(won) { return won.moves }
+    lines = tidiest.first_items(lines_kept_at_a_draw)
+      .flat_map(line => { [Move.draw, :hold].filter_map(move => line.then(move)) })
+  }
+
+  none
+}
+
+// Returns positions that can be reached without drawing, following the least cluttered first.
+fn explore(take starts: List<Line>) -> List<Line> {
+  var open = Heap.of(starts, is_tidier), seen = Set<List<u8>>(), visited = List<Line>()
+  while visited.size < positions_between_draws {
+    line = open.pop(is_tidier) else break
+    if line.game.is_won() { return [line] }
+    for move in table_moves(line.game) {
+      if line.then(move) is some(next) and seen.add(fingerprint(next.game)) {
+        open.push(next, is_tidier)
+      }
+    }
+
+    visited.push(line)
+  }
+
+  visited
+}
+
+fn is_tidier(a: Line, b: Line) -> Bool { a.clutter < b.clutter }
+
+// Every legal move apart from a draw or a hold.
+fn table_moves(position: Game) -> List<Move> {
+  var moves = List<Move>()
+  for from in 0..column_count {
+    moves.push(:file(from))
+    for count in 1..=position.run_size(from) {
+      for to in 0..column_count { moves.push(:shift(Shift { from, count, to })) }
+    }
+  }
+
+  moves.filter(move => position.refusal(move) is none)
+}
+
+// A guess at how much work is left. Each run costs as much as three cards, and a gap within a run
+// costs a little, since the missing cards will have to be slotted in.
+fn clutter(position: Game) -> Int {
+  var total = -40 * position.holds_left
+  for pile in position.columns {
+    for at, card in pile {
+      total += 50
+      if at > 0 and card.fits_on(pile[at - 1], position.cutoff) {
+        total += pile[at - 1].year(position.cutoff) - card.year(position.cutoff)
+      } else {
+        total += 150
+      }
+    }
+  }
+
+  total
+}
+
+// Tells apart the positions that arise between two draws. The cutoff follows from the holds.
+fn fingerprint(position: Game) -> List<u8> {
+  end_of_column: u8 = 100
+  var bytes: List<u8> = [u8(position.holds_left)]
+  for pile in position.columns {
+    for card in pile { bytes.push(u8(card.digits)) }
+    bytes.push(end_of_column)
+  }
+
+  bytes
+}
