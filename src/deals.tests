@@ -1,0 +1,20 @@
+import ./game { position }
+
+test "a deal holds the whole deck, and can be won" (number: DealNumber) {
+  (opening, moves) = winnable_deal(number)
+  var played = copy opening
+  for move in moves { played.play(move) }
+  expect played.filed.size == 40 and Set.of(played.filed) == Set.of(cards.deck())
+}
+
+test "the replay rejects moves that are illegal or that stop short" {
+  start = position("81 61 |||")
+  expect wins(start, [:file(0), :file(0)])
+  expect not wins(start, [:file(0)]) and not wins(start, [:draw, :file(0), :file(0)])
+}
+
+test "a number keeps its deal" {
+  stock = "46 63 31 61 48 03 93 91 78 36 13 11 26 53 83 66 96 18 73 76 23 21 51 56 43 16 06 86"
+  expect deal(1) == position("41 33 58 | 28 88 81 | 38 68 71 | 01 08 98", stock: stock)
+  expect deal(2) != deal(1)
+}
