@@ -5,9 +5,11 @@ import ./game { Game, Move }
 import ./solver
 
 // Short enough to read out to a friend.
-pub const last_number = 999_999
+const last_number = 999_999
 
 pub type DealNumber = Int where 1 <= it <= last_number
+
+pub fn random_number() -> DealNumber { 1 + Random.below(last_number) }
 
 // The same number always gives the same deal.
 pub fn deal(number: DealNumber) -> Game { winnable_deal(number).0 }

@@ -1,0 +1,1 @@
+pub fn playing(position: Game) -> App { App { number: 1, game: position } }
