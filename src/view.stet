@@ -4,12 +4,16 @@ import extra/tui { Style }
 import ./app { App }
 import ./board
 import ./game { column_count }
+import ./sidebar
 
 // This runs again after every key, so it changes the state only inside a handler.
 pub fn show(edit state: App) {
-  ui.column(height: :fill, padding: (1, 0), () => {
+  ui.column(width: :fixed(board.width + sidebar.width), height: :fill, () => {
     title_bar(state)
-    ui.canvas(width: :fixed(board.width), (edit frame) => board.draw(edit frame, state))
+    ui.row(height: :fill, () => {
+      ui.canvas(width: :fixed(board.width), (edit frame) => board.draw(edit frame, state))
+      ui.canvas(width: :fixed(sidebar.width), (edit frame) => sidebar.draw(edit frame, state.game))
+    })
   })
 
   play_keys(edit state)

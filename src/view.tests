@@ -58,3 +58,20 @@ test "a draw shows the new years, and an edge where the run broke" {
   expect drawn.contains("╭▸♠ 1981 ─╮") and drawn.contains("╭─♠ 2061 ─╮")
   expect screen_after(start, "h").contains("│▸♠ 1961  │")
 }
+
+test "the sidebar shows the calendar, and what the next draw will do" {
+  start = position("81 61 |||", stock: "53 56 58 63")
+  before = screen_after(start, "")
+  expect before.contains("50–99 are 19xx") and before.contains("00–49 are 20xx")
+  expect before.contains("↻ 1950–1969 become 2050–2069") and before.contains("DRAWS  1 ▮")
+  expect screen_after(start, "d").contains("70–99 are 19xx")
+  expect screen_after(start, "d").contains("The calendar has stopped.")
+  expect screen_after(start, "h").contains("HOLDS  2 ●●○")
+}
+
+test "a rollover sends the oldest cards to the end of their file" {
+  start = position("81 61 |||", stock: "53 56 58 63")
+  expect screen_after(start, "").contains("♠ ··▸61 ·· 81 ·· ·· ·· ·· ·· ··")
+  expect screen_after(start, "d").contains("♠ ··▸81 ·· ·· ·· ·· ·· ·· ·· 61")
+  expect screen_after(start, "f").contains("FILED  35 of 40")
+}
