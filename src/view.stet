@@ -5,6 +5,9 @@ import ./app { App }
 import ./board
 import ./game { column_count }
 import ./sidebar
+import ./status
+
+const key_hints = [("1-4", "move"), ("f", "file"), ("d", "draw"), ("h", "hold"), ("q", "quit")]
 
 // This runs again after every key, so it changes the state only inside a handler.
 pub fn show(edit state: App) {
@@ -14,6 +17,9 @@ pub fn show(edit state: App) {
       ui.canvas(width: :fixed(board.width), (edit frame) => board.draw(edit frame, state))
       ui.canvas(width: :fixed(sidebar.width), (edit frame) => sidebar.draw(edit frame, state.game))
     })
+
+    status_line(state)
+    key_line()
   })
 
   play_keys(edit state)
@@ -25,6 +31,21 @@ fn title_bar(state: App) {
     ui.label("The Wrong Century Patience", style: Style { bold: true })
     ui.spacer()
     ui.label("Deal {state.number}", style: Style { dim: true })
+  })
+}
+
+fn status_line(state: App) {
+  is_refusal = state.notice is :refused(_, _) | :nothing_to_file
+  color: tui.Color = if state.game.is_won() { :green } else if is_refusal { :red } else { :usual }
+  ui.label(status.message(state), style: Style { color, bold: state.game.is_won() })
+}
+
+fn key_line() {
+  ui.row(height: :fixed(1), () => {
+    for (key, action) in key_hints {
+      ui.label(key, style: Style { bold: true })
+      ui.label(" {action}  ", style: Style { dim: true })
+    }
   })
 }
 
