@@ -14,12 +14,19 @@ pub type Notice =
   | filed(Card)
   | drew(from: Cutoff)
   | held
+  | undone
+  | nothing_to_undo
+  | dealt
+
+data Snapshot { number: DealNumber, game: Game }
 
 pub type App {
   pub readonly number: DealNumber,
   pub readonly game: Game,
   pub readonly hand: Hand? = none,
   pub readonly notice: Notice = :quiet,
+  // The state is copied at every key, so the snapshots are shared between the copies.
+  history: List<Frozen<Snapshot>> = [],
 }
   // Whatever is lifted is in order right now.
   claim if @hand is some(hand) { 1 <= hand.count <= @game.run_size(hand.column) }
@@ -76,7 +83,7 @@ pub fn App.file(edit self) {
 }
 
 pub fn App.play(edit self, move: Move) {
-  before = copy @game
+  before = Snapshot { number: @number, game: @game }
   @hand = none
   @game.play(move) catch reason {
     @notice = :refused(move, reason)
@@ -86,9 +93,27 @@ pub fn App.play(edit self, move: Move) {
   @notice = match move {
     :shift(_) => :quiet
     :file(_) => :filed(@game.filed[@game.filed.size - 1])
-    :draw => :drew(before.cutoff)
+    :draw => :drew(before.game.cutoff)
     :hold => :held
   }
+
+  @history.push(Frozen.of(before))
+}
+
+// Starts a deal from its beginning. This can be undone too, so a slip of the finger loses nothing.
+pub fn App.start(edit self, number: DealNumber) {
+  @history.push(Frozen.of(Snapshot { number: @number, game: @game }))
+  (@number, @game, @hand, @notice) = (number, deals.deal(number), none, :dealt)
+}
+
+pub fn App.undo(edit self) {
+  @hand = none
+  before = @history.pop() else {
+    @notice = :nothing_to_undo
+    return
+  }
+
+  (@number, @game, @notice) = (before.number, before.game, :undone)
 }
 
 // Whether the last key changed this card's century.

@@ -17,6 +17,9 @@ pub fn message(state: App) -> Text {
     :filed(card) => "Filed {name(card, position.cutoff)}."
     :drew(from) => rollover_report(position, from)
     :held => "You hold the calendar at {position.cutoff}. Nothing rolls over."
+    :undone => "Undone."
+    :nothing_to_undo => "There's nothing to undo."
+    :dealt => "Deal {state.number}, from the start. Press u to go back to the game you left."
   }
 }
 
@@ -24,7 +27,7 @@ fn name(card: Card, cutoff: Cutoff) -> Text { "{card.suit.symbol} {card.year(cut
 
 fn victory(position: Game) -> Text {
   spare = position.holds_left.with_noun("hold", "holds")
-  "The whole deck is filed, in {position.cutoff}, with {spare} to spare."
+  "The whole deck is filed, in {position.cutoff}, with {spare} to spare. Press n to deal again."
 }
 
 fn explain(position: Game, move: Move, reason: Refusal) -> Text {

@@ -27,5 +27,5 @@ test "a draw reports the runs that it broke and made" {
 test "filing the last card is announced as a win" {
   expect message_after(position("81 61 |||"), :file(0)) == "Filed ♠ 1961."
   expect message_after(position("61 |||"), :file(0))
-    == "The whole deck is filed, in 1950, with 3 holds to spare."
+    == "The whole deck is filed, in 1950, with 3 holds to spare. Press n to deal again."
 }

@@ -3,11 +3,21 @@ import extra/term_ui as ui
 import extra/tui { Style }
 import ./app { App }
 import ./board
+import ./deals
 import ./game { column_count }
 import ./sidebar
 import ./status
 
-const key_hints = [("1-4", "move"), ("f", "file"), ("d", "draw"), ("h", "hold"), ("q", "quit")]
+const key_hints = [
+  ("1-4", "move"),
+  ("f", "file"),
+  ("d", "draw"),
+  ("h", "hold"),
+  ("u", "undo"),
+  ("r", "retry"),
+  ("n", "new"),
+  ("q", "quit"),
+]
 
 // This runs again after every key, so it changes the state only inside a handler.
 pub fn show(edit state: App) {
@@ -35,7 +45,7 @@ fn title_bar(state: App) {
 }
 
 fn status_line(state: App) {
-  is_refusal = state.notice is :refused(_, _) | :nothing_to_file
+  is_refusal = state.notice is :refused(_, _) | :nothing_to_file | :nothing_to_undo
   color: tui.Color = if state.game.is_won() { :green } else if is_refusal { :red } else { :usual }
   ui.label(status.message(state), style: Style { color, bold: state.game.is_won() })
 }
@@ -57,6 +67,9 @@ fn play_keys(edit state: App) {
   if ui.is_pressed(:char('f')) { state.file() }
   if ui.is_pressed(:char('d')) { state.play(:draw) }
   if ui.is_pressed(:char('h')) { state.play(:hold) }
+  if ui.is_pressed(:char('u')) { state.undo() }
+  if ui.is_pressed(:char('r')) { state.start(state.number) }
+  if ui.is_pressed(:char('n')) { state.start(deals.random_number()) }
   if ui.is_pressed(:escape) { state.put_back() }
   if ui.is_pressed(:up) { state.lift_more() }
   if ui.is_pressed(:down) { state.lift_fewer() }

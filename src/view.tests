@@ -75,3 +75,14 @@ test "a rollover sends the oldest cards to the end of their file" {
   expect screen_after(start, "d").contains("♠ ··▸81 ·· ·· ·· ·· ·· ·· ·· 61")
   expect screen_after(start, "f").contains("FILED  35 of 40")
 }
+
+test "r retries the deal and n starts another, and u brings back the game that was left" {
+  var state = App.new(1)
+  _ = press(edit state, "dh")
+  left = copy state.game
+  _ = press(edit state, "1r")
+  expect state.game == deals.deal(1) and state.hand is none
+  _ = press(edit state, "n")
+  expect state.game == deals.deal(state.number)
+  expect press(edit state, "uu").text().contains("Deal 1\n") and state.game == left
+}
