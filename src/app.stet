@@ -18,6 +18,10 @@ pub type Notice =
   | nothing_to_undo
   | dealt
 
+pub fn Notice.is_refusal(self) -> Bool {
+  self is :refused(_, _) | :nothing_to_file | :nothing_to_undo
+}
+
 data Snapshot { number: DealNumber, game: Game }
 
 pub type App {

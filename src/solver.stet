@@ -1,18 +1,26 @@
-// Looks for a way to win, with every card in the stock in view.
+// Searches ahead: for a way to win, with the stock in view, and for whether a game is lost.
 import ./game { Game, Move, Shift, column_count }
 
 // These decide which shuffles are solved, so changing them or `clutter` changes numbered deals.
 const positions_between_draws = 120
 const lines_kept_at_a_draw = 6
 
+// This search runs after every key, so it has to be short.
+const dead_end_positions = 2000
+
 // A position, and the moves that led to it.
 type Line { game: Game, moves: List<Move>, clutter: Int }
 
 fn Line.then(self, move: Move) -> Line? {
   if @game.refusal(move) is not none { return none }
-  var next = copy @game
-  next.play(move) catch _ { panic("the move is legal") }
+  next = after(@game, move)
   Line { clutter: clutter(next), game: next, moves: @moves + [move] }
+}
+
+fn after(position: Game, legal_move: Move) -> Game {
+  var next = copy position
+  next.play(legal_move) catch _ { panic("the move is legal") }
+  next
 }
 
 // Returns moves that win. The search isn't complete, so none doesn't mean that there aren't any.
@@ -47,6 +55,23 @@ fn explore(take starts: List<Line>) -> List<Line> {
 }
 
 fn is_tidier(a: Line, b: Line) -> Bool { a.clutter < b.clutter }
+
+// Whether the stock is empty, and no way of shifting the cards would let another be filed. If there
+// are too many ways to try, this gives the player the benefit of the doubt.
+pub fn is_dead_end(start: Game) -> Bool {
+  if start.draws_left() > 0 or start.is_won() { return false }
+  var open: List<Game> = [start], seen = Set.of([fingerprint(start)])
+  while open.pop() is some(position) {
+    if seen.size > dead_end_positions { return false }
+    for move in table_moves(position) {
+      if move is :file(_) { return false }
+      next = after(position, move)
+      if seen.add(fingerprint(next)) { open.push(next) }
+    }
+  }
+
+  true
+}
 
 // Every legal move apart from a draw or a hold.
 fn table_moves(position: Game) -> List<Move> {

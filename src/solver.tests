@@ -16,3 +16,14 @@ test "it holds the calendar back when a draw would lose" {
   start = position("81 | 83 | 86 | 88", stock: "63 66 68 61")
   expect solve(start)?.first() == :hold
 }
+
+test "a game is at a dead end even if cards can still be shifted to and fro" {
+  expect is_dead_end(position("51 63 | 53 66 | 56 68 | 58 61"))
+  expect is_dead_end(position("51 93 63 | 56 76 83 | 53 68 | 58 61"))
+}
+
+test "a game isn't at a dead end while there's a draw, a card to dig out, or a win" {
+  expect not is_dead_end(position("51 63 | 53 66 | 56 68 | 58 61", stock: "71 73 76 78"))
+  expect not is_dead_end(position("51 63 | 53 73 | 56 68 | 58 61"))
+  expect not is_dead_end(position("|||"))
+}

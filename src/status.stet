@@ -2,12 +2,17 @@
 import ./app { App }
 import ./cards { Card, Cutoff }
 import ./game { Game, Move, Refusal }
+import ./solver
 
 pub fn message(state: App) -> Text {
   position = state.game
   if position.is_won() { return victory(position) }
   if state.hand is some(hand) {
     return "{hand.count.with_noun("card", "cards")} lifted. Place with 1-4, or file with f. ↑↓ more or fewer, Esc back."
+  }
+
+  if not state.notice.is_refusal() and solver.is_dead_end(position) {
+    return "Stuck: no more cards can be filed. Press u to undo, or r to retry the deal."
   }
 
   match state.notice {

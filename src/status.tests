@@ -18,7 +18,7 @@ test "a refusal names the cards by their full years" {
 }
 
 test "a draw reports the runs that it broke and made" {
-  start = position("81 61 | 66 86 | 73 | 68 88", stock: "51 56 63 58")
+  start = position("81 61 | 66 86 | 73 | 68 88", stock: "51 56 63 58 01 03 06 08")
   expect message_after(start, :draw)
     == "1950–1969 rolled over to 2050–2069. 1 run broke. 2 pairs fell into order."
   expect message_after(start, :hold) == "You hold the calendar at 1950. Nothing rolls over."
@@ -28,4 +28,9 @@ test "filing the last card is announced as a win" {
   expect message_after(position("81 61 |||"), :file(0)) == "Filed ♠ 1961."
   expect message_after(position("61 |||"), :file(0))
     == "The whole deck is filed, in 1950, with 3 holds to spare. Press n to deal again."
+}
+
+test "a player who's stuck is told so" {
+  start = position("51 | 53 | 56 | 58", stock: "63 66 68 61")
+  expect message_after(start, :hold).starts_with("Stuck")
 }

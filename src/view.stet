@@ -45,8 +45,14 @@ fn title_bar(state: App) {
 }
 
 fn status_line(state: App) {
-  is_refusal = state.notice is :refused(_, _) | :nothing_to_file | :nothing_to_undo
-  color: tui.Color = if state.game.is_won() { :green } else if is_refusal { :red } else { :usual }
+  color: tui.Color = if state.game.is_won() {
+    :green
+  } else if state.notice.is_refusal() {
+    :red
+  } else {
+    :usual
+  }
+
   ui.label(status.message(state), style: Style { color, bold: state.game.is_won() })
 }
 
