@@ -29,6 +29,8 @@ pub type App {
   pub readonly game: Game,
   pub readonly hand: Hand? = none,
   pub readonly notice: Notice = :quiet,
+  // How many rows the player has scrolled up, in columns that are too long for the window.
+  pub readonly scroll: Size = 0,
   // The state is copied at every key, so the snapshots are shared between the copies.
   history: List<Frozen<Snapshot>> = [],
 }
@@ -46,7 +48,7 @@ pub fn App.choose(edit self, column: Column) {
 
 fn App.lift(edit self, column: Column) {
   count = @game.run_size(column)
-  @notice = :quiet
+  (@notice, @scroll) = (:quiet, 0)
   if count > 0 {
     @hand = Hand { column, count }
   } else {
@@ -76,6 +78,10 @@ pub fn App.lift_fewer(edit self) {
   if @hand is some(hand) and hand.count > 1 { @hand = Hand { ..hand, count: hand.count - 1 } }
 }
 
+pub fn App.scroll_by(edit self, rows: Int, limit: Size) {
+  @scroll = (min(@scroll, limit) + rows).clamp(0, limit)
+}
+
 // Files from the lifted column, or else from the first column that has a card to file.
 pub fn App.file(edit self) {
   if @hand is some(hand) { return @play(:file(hand.column)) }
@@ -88,7 +94,7 @@ pub fn App.file(edit self) {
 
 pub fn App.play(edit self, move: Move) {
   before = Snapshot { number: @number, game: @game }
-  @hand = none
+  (@hand, @scroll) = (none, 0)
   @game.play(move) catch reason {
     @notice = :refused(move, reason)
     return
@@ -108,10 +114,11 @@ pub fn App.play(edit self, move: Move) {
 pub fn App.start(edit self, number: DealNumber) {
   @history.push(Frozen.of(Snapshot { number: @number, game: @game }))
   (@number, @game, @hand, @notice) = (number, deals.deal(number), none, :dealt)
+  @scroll = 0
 }
 
 pub fn App.undo(edit self) {
-  @hand = none
+  (@hand, @scroll) = (none, 0)
   before = @history.pop() else {
     @notice = :nothing_to_undo
     return

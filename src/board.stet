@@ -2,7 +2,7 @@
 import extra/tui { Color, Frame, Style }
 import ./app { App }
 import ./cards { Card, Suit }
-import ./game { Column, column_count }
+import ./game { Column, Game, column_count }
 
 const column_width = 12
 pub const width = column_count * column_width
@@ -14,28 +14,45 @@ pub table suit_color(suit: Suit) -> Color {
   :diamonds => :numbered(172)
 }
 
+// A column takes a row for each card, one for its heading and two for the foot of its last card.
+fn overflow(pile: [Card], rows: Size) -> Size { max(pile.size + 3 - rows, 0) }
+
+// How far the longest column can be scrolled on a board of this height.
+pub fn scroll_limit(position: Game, rows: Size) -> Size {
+  position.columns.map(pile => overflow(pile, rows)).max() else panic("there are columns")
+}
+
 pub fn draw(edit frame: Frame, state: App) {
   for column in 0..column_count {
-    draw_heading(edit frame, state, column)
-    draw_column(edit frame, state, column)
+    // A long column loses its buried end, since the uncovered one is where the play is.
+    too_long_by = overflow(state.game.columns[column], frame.rows)
+    hidden = max(too_long_by - state.scroll, 0)
+    draw_column(edit frame, state, column, top: 1 - hidden)
+    draw_heading(edit frame, state, column, hidden)
+    if hidden < too_long_by {
+      frame.put(column * column_width, frame.rows - 1, "  ↓ more   ", Style {})
+    }
   }
 }
 
 // Shows the column's key, and points to the column if the lifted cards can go there.
-fn draw_heading(edit frame: Frame, state: App, column: Column) {
+fn draw_heading(edit frame: Frame, state: App, column: Column, hidden: Size) {
   is_target = state.hand is some(hand)
     and state.game.refusal(:shift(app.longest_shift(state.game, hand, column))) is none
   heading = if is_target { "▼ {column + 1} ▼" } else { "  {column + 1}" }
   style = Style { bold: true, dim: state.hand is not none and not is_target }
-  frame.put(column * column_width + 3, 0, heading, style)
+  frame.put(column * column_width, 0, "   {heading}".pad_end(column_width), style)
+  if hidden > 0 {
+    frame.put(column * column_width + 8, 0, "↑{hidden}", Style {})
+  }
 }
 
-fn draw_column(edit frame: Frame, state: App, column: Column) {
+fn draw_column(edit frame: Frame, state: App, column: Column, top: Int) {
   left = column * column_width
   pile = state.game.columns[column]
   top_card = pile.last() else {
     for row, line in ["╭╌╌╌╌╌╌╌╌╌╮", "╎         ╎", "╰╌╌╌╌╌╌╌╌╌╯"] {
-      frame.put(left, 1 + row, line, Style { dim: true })
+      frame.put(left, top + row, line, Style { dim: true })
     }
 
     return
@@ -46,14 +63,14 @@ fn draw_column(edit frame: Frame, state: App, column: Column) {
     is_lifted = at >= pile.size - lifted
     continues_run = at > 0 and card.fits_on(pile[at - 1], state.game.cutoff)
     style = Style { color: suit_color(card.suit), reverse: is_lifted }
-    frame.put(left, 1 + at, if continues_run { "│         │" } else { "╭─      ──╮" }, style)
-    draw_face(edit frame, left + 1, 1 + at, state, card, style)
+    frame.put(left, top + at, if continues_run { "│         │" } else { "╭─      ──╮" }, style)
+    draw_face(edit frame, left + 1, top + at, state, card, style)
   }
 
   style = Style { color: suit_color(top_card.suit), reverse: lifted > 0 }
   can_file = state.game.refusal(:file(column)) is none
-  frame.put(left, 1 + pile.size, if can_file { "│  file!  │" } else { "│         │" }, style)
-  frame.put(left, 2 + pile.size, "╰─────────╯", style)
+  frame.put(left, top + pile.size, if can_file { "│  file!  │" } else { "│         │" }, style)
+  frame.put(left, top + pile.size + 1, "╰─────────╯", style)
 }
 
 // The two digits that the calendar stores are bold, and the century that it guessed is not.

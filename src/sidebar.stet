@@ -5,6 +5,7 @@ import ./cards { Card, Suit, deck_size }
 import ./game { Game, holds_per_deal, years_per_draw }
 
 pub const width = 31
+pub const height = 18
 
 const faint = Style { dim: true }
 const strong = Style { bold: true }

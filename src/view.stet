@@ -19,9 +19,31 @@ const key_hints = [
   ("q", "quit"),
 ]
 
+const width = board.width + sidebar.width
+
+// The title takes two rows, and the status and the keys one each.
+const rows_around_board = 4
+const least_height = sidebar.height + rows_around_board
+
 // This runs again after every key, so it changes the state only inside a handler.
 pub fn show(edit state: App) {
-  ui.column(width: :fixed(board.width + sidebar.width), height: :fill, () => {
+  ui.with_size((columns, rows) => {
+    if columns < width or rows < least_height {
+      ui.text(
+        "The game needs a window of {width} by {least_height}. Enlarge it, or press q to quit."
+      )
+    } else {
+      card_table(state)
+      play_keys(edit state)
+      arrow_keys(edit state, board_rows: rows - rows_around_board)
+    }
+  })
+
+  if ui.is_pressed(:char('q')) { ui.quit() }
+}
+
+fn card_table(state: App) {
+  ui.column(width: :fixed(width), height: :fill, () => {
     title_bar(state)
     ui.row(height: :fill, () => {
       ui.canvas(width: :fixed(board.width), (edit frame) => board.draw(edit frame, state))
@@ -31,9 +53,6 @@ pub fn show(edit state: App) {
     status_line(state)
     key_line()
   })
-
-  play_keys(edit state)
-  if ui.is_pressed(:char('q')) { ui.quit() }
 }
 
 fn title_bar(state: App) {
@@ -77,6 +96,15 @@ fn play_keys(edit state: App) {
   if ui.is_pressed(:char('r')) { state.start(state.number) }
   if ui.is_pressed(:char('n')) { state.start(deals.random_number()) }
   if ui.is_pressed(:escape) { state.put_back() }
-  if ui.is_pressed(:up) { state.lift_more() }
-  if ui.is_pressed(:down) { state.lift_fewer() }
+}
+
+fn arrow_keys(edit state: App, board_rows: Size) {
+  limit = board.scroll_limit(state.game, board_rows)
+  if ui.is_pressed(:up) {
+    if state.hand is none { state.scroll_by(1, limit) } else { state.lift_more() }
+  }
+
+  if ui.is_pressed(:down) {
+    if state.hand is none { state.scroll_by(-1, limit) } else { state.lift_fewer() }
+  }
 }

@@ -1,6 +1,7 @@
 // A Session runs the view with no terminal.
 import extra/tui { Frame }
 import ./app { playing }
+import ./cards
 import ./game { position }
 
 const up = "\x1b[A"
@@ -85,4 +86,21 @@ test "r retries the deal and n starts another, and u brings back the game that w
   _ = press(edit state, "n")
   expect state.game == deals.deal(state.number)
   expect press(edit state, "uu").text().contains("Deal 1\n") and state.game == left
+}
+
+test "even a column of the whole deck shows its uncovered end, and scrolls to its buried one" {
+  start = position("{cards.deck().map(card => "{card.digits}").join(" ")} |||")
+  bottom = screen_after(start, "")
+  expect bottom.contains("♦ 1998") and bottom.contains("↑23") and not bottom.contains("♠ 2001")
+  top = screen_after(start, up.repeat(50))
+  expect top.contains("♠ 2001") and top.contains("↓ more") and not top.contains("♦ 1998")
+  expect screen_after(start, up.repeat(50) + down.repeat(23)) == bottom
+  expect screen_after(start, "{up.repeat(50)}1").contains("♦ 1998")
+}
+
+test "a window that's too small says so, and takes no moves that couldn't be seen" {
+  var state = App.new(1)
+  expect press(edit state, "d", size: each((78, 24), (80, 21))).text().contains("79 by 22")
+  expect state.game == deals.deal(1)
+  expect press(edit state, "", size: (79, 22)).text().contains("dim in stock")
 }
