@@ -29,6 +29,7 @@ pub type App {
   pub readonly game: Game,
   pub readonly hand: Hand? = none,
   pub readonly notice: Notice = :quiet,
+  pub shows_help: Bool = false,
   // How many rows the player has scrolled up, in columns that are too long for the window.
   pub readonly scroll: Size = 0,
   // The state is copied at every key, so the snapshots are shared between the copies.

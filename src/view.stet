@@ -5,6 +5,7 @@ import ./app { App }
 import ./board
 import ./deals
 import ./game { column_count }
+import ./help
 import ./sidebar
 import ./status
 
@@ -16,6 +17,7 @@ const key_hints = [
   ("u", "undo"),
   ("r", "retry"),
   ("n", "new"),
+  ("?", "rules"),
   ("q", "quit"),
 ]
 
@@ -32,6 +34,9 @@ pub fn show(edit state: App) {
       ui.text(
         "The game needs a window of {width} by {least_height}. Enlarge it, or press q to quit."
       )
+    } else if state.shows_help {
+      ui.text(help.page)
+      if ui.is_pressed(:char('?')) or ui.is_pressed(:escape) { state.shows_help = false }
     } else {
       card_table(state)
       play_keys(edit state)
@@ -95,6 +100,7 @@ fn play_keys(edit state: App) {
   if ui.is_pressed(:char('u')) { state.undo() }
   if ui.is_pressed(:char('r')) { state.start(state.number) }
   if ui.is_pressed(:char('n')) { state.start(deals.random_number()) }
+  if ui.is_pressed(:char('?')) { state.shows_help = true }
   if ui.is_pressed(:escape) { state.put_back() }
 }
 

@@ -104,3 +104,10 @@ test "a window that's too small says so, and takes no moves that couldn't be see
   expect state.game == deals.deal(1)
   expect press(edit state, "", size: (79, 22)).text().contains("dim in stock")
 }
+
+test "? shows all of the rules in the smallest window, and the game waits behind them" {
+  var state = App.new(1)
+  screen = press(edit state, "?d", size: (79, 22)).text()
+  expect help.page.lines().all(line => screen.contains(line)) and state.game == deals.deal(1)
+  expect press(edit state, each("?", "\x1b")).text().contains("CUTOFF")
+}
