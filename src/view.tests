@@ -3,6 +3,7 @@ import extra/tui { Frame }
 import ./app { playing }
 import ./cards
 import ./game { position }
+import ./solver
 
 const up = "\x1b[A"
 const down = "\x1b[B"
@@ -110,4 +111,89 @@ test "? shows all of the rules in the smallest window, and the game waits behind
   screen = press(edit state, "?d", size: (79, 22)).text()
   expect help.page.lines().all(line => screen.contains(line)) and state.game == deals.deal(1)
   expect press(edit state, each("?", "\x1b")).text().contains("CUTOFF")
+}
+
+// The keys for a move, which lift the whole run and then put back what's to stay.
+fn keys_for(start: game.Game, move: game.Move) -> Text {
+  match move {
+    :shift(shift) => {
+      staying = start.run_size(shift.from) - shift.count
+      "{shift.from + 1}{down.repeat(staying)}{shift.to + 1}"
+    }
+    :file(column) => "{column + 1}f"
+    :draw => "d"
+    :hold => "h"
+  }
+}
+
+// The cards that the screen shows in a column, as in "♠ 1961".
+fn faces_on_screen(screen: Str, column: Int) -> List<Text> {
+  screen.lines().filter_map(line => {
+    chars = line.char_list()
+    left = column * 12 + 2
+    if chars.size < left + 6 or not "│╭".char_list().has(chars[left - 2]) { return none }
+    if not "♠♥♣♦".char_list().has(chars[left]) { return none }
+    chars[left..left + 6].map(char => "{char}").join("")
+  })
+}
+
+// Works each year out by counting up from the cutoff.
+fn expect_true_faces(screen: Str, shown: game.Game) {
+  for column, pile in shown.columns {
+    expected = pile.map(card => {
+      var year: Int = shown.cutoff
+      while year % 100 != card.digits { year += 1 }
+      "{card.suit.symbol} {year}"
+    })
+
+    expect faces_on_screen(screen, column) == expected
+  }
+}
+
+// Tall enough for a column of the whole deck.
+const tall_window = (80, 47)
+
+test "a deal can be won by keys, with every card showing its year" (number: deals.DealNumber) {
+  set_time_limit(120s)
+  var state = App.new(number), expected = deals.deal(number)
+  for move in solver.solve(state.game) else panic("every deal is solved") {
+    screen = press(edit state, keys_for(expected, move), tall_window).text()
+    expected.play(move)
+    expect state.game == expected
+    expect_true_faces(screen, expected)
+  }
+
+  expect press(edit state, "").text().contains("The whole deck is filed")
+}
+
+test "whatever keys are pressed, each card shows its year and no message is cut" (
+  choices: List<u8>,
+) {
+  set_time_limit(120s)
+  keys = [
+    "1",
+    "2",
+    "3",
+    "4",
+    "1",
+    "2",
+    "3",
+    "4",
+    "f",
+    "d",
+    "d",
+    "h",
+    "u",
+    "r",
+    "n",
+    up,
+    down,
+    "\x1b",
+  ]
+  var state = App.new(1)
+  for choice in choices {
+    screen = press(edit state, keys[choice % keys.size], tall_window).text()
+    expect_true_faces(screen, state.game)
+    expect not screen.contains("…")
+  }
 }
