@@ -23,6 +23,7 @@ pub fn scroll_limit(position: Game, rows: Size) -> Size {
 }
 
 pub fn draw(edit frame: Frame, state: App) {
+  if state.game.is_won() { return draw_stamp(edit frame, state.game) }
   for column in 0..column_count {
     // A long column loses its buried end, since the uncovered one is where the play is.
     too_long_by = overflow(state.game.columns[column], frame.rows)
@@ -33,6 +34,25 @@ pub fn draw(edit frame: Frame, state: App) {
       frame.put(column * column_width, frame.rows - 1, "  ↓ more   ", Style {})
     }
   }
+}
+
+const stamp = [
+  "╔═══════════════════════════╗",
+  "║                           ║",
+  "║     ┏━╸ ╻ ╻   ┏━╸ ┳━┓     ║",
+  "║     ┣╸  ┃ ┃   ┣╸  ┃ ┃     ║",
+  "║     ╹   ╹ ┗━╸ ┗━╸ ┻━┛     ║",
+  "║                           ║",
+  "║                           ║",
+  "╚═══════════════════════════╝",
+]
+
+// The office's rubber stamp, which takes the place of the empty columns.
+fn draw_stamp(edit frame: Frame, position: Game) {
+  (left, top) = (8, 4)
+  ink = Style { color: :red, bold: true }
+  for row, line in stamp { frame.put(left, top + row, line, ink) }
+  frame.put(left + 3, top + 6, "RECORDS OFFICE  ·  {position.cutoff}", ink)
 }
 
 // Shows the column's key, and points to the column if the lifted cards can go there.

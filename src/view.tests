@@ -113,6 +113,11 @@ test "? shows all of the rules in the smallest window, and the game waits behind
   expect press(edit state, each("?", "\x1b")).text().contains("CUTOFF")
 }
 
+test "a win is stamped with the year" {
+  expect screen_after(position("61 |||", cutoff: 2030), "f").contains("RECORDS OFFICE  ·  2030")
+  expect not screen_after(position("81 61 |||"), "f").contains("RECORDS OFFICE")
+}
+
 // The keys for a move, which lift the whole run and then put back what's to stay.
 fn keys_for(start: game.Game, move: game.Move) -> Text {
   match move {
