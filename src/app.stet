@@ -94,6 +94,13 @@ pub fn App.file(edit self) {
 }
 
 pub fn App.play(edit self, move: Move) {
+  // A refused move costs nothing, and any other is remembered for undo.
+  claim if (old @game).refusal(move) is none {
+    @history == old @history + [Frozen.of(Snapshot { number: @number, game: old @game })]
+  } else {
+    @game == old @game and @history == old @history
+  }
+
   before = Snapshot { number: @number, game: @game }
   (@hand, @scroll) = (none, 0)
   @game.play(move) catch reason {
@@ -119,6 +126,12 @@ pub fn App.start(edit self, number: DealNumber) {
 }
 
 pub fn App.undo(edit self) {
+  claim if (old @history).last() is some(before) {
+    @game == before.game and @number == before.number and @history + [before] == old @history
+  } else {
+    @game == old @game
+  }
+
   (@hand, @scroll) = (none, 0)
   before = @history.pop() else {
     @notice = :nothing_to_undo

@@ -1,11 +1,21 @@
-// Types into the built program, PROGRAM, on a terminal of its own, and checks what it draws.
-//
-// Keep this to starting, a key or two and quitting. Test whole screens with a ui.Session.
+// Wins deal 1 in the built program, PROGRAM, on a terminal of its own.
 import exec
 import net
 import settings
 import tasks
 import extra/tui
+
+// A line for the opening and for each draw or hold. A v is the down arrow, and spaces do nothing.
+const winning_keys = """
+  1f 32 3f 43 24 2v3 3v2 23 12 41 34
+  d 34 13 1f 1f 1v4 4v1 14 21 21 32
+  h 32 4f 4f 43 41 34 13 21
+  h 1f 4f 1vv3 31 3f 3f 3f
+  d 23 12 24 1f 1f 1f 1v3 3v1 13 31 32
+  d 41 41 2f 2f 2f 2f 12 1v3 31 23 42
+  h 1f 1f 2f 2f 2f 3f 2f 3vvv4 43 32
+  d 32 42 1f 1f 1f 1f 1f 21 2f 2f 2f 2f 2f 1f 2f 1f 1f 1f
+  """
 
 // Plays the program's output on `screen`, which is a terminal emulator, until that shows `text`.
 fn wait_for(terminal: net.Conn, edit screen: tui.Pane, text: Str) {
@@ -31,6 +41,10 @@ fn main() {
   wait_for(terminal, edit screen, "♦ 1958")
   terminal.add("d".bytes)
   wait_for(terminal, edit screen, "♦ 2058")
+  terminal.add("u".bytes)
+  wait_for(terminal, edit screen, "♦ 1958")
+  terminal.add(winning_keys.replace("v", "\x1b[B").bytes)
+  wait_for(terminal, edit screen, "The whole deck is filed, in 2030")
   terminal.add("q".bytes)
 
   // Read to the end, since it can't end while the terminal's buffer is full.
