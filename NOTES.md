@@ -23,3 +23,16 @@ SPEC.md is a short brief, so these were decided here. The owner may want them ot
 5. Every draw advances the cutoff unless I spend a hold, and I never get more than my three holds.
 6. A move that's refused costs me nothing, and undo puts everything back.
 7. Every deal that I'm given can be won.
+
+## Other rules that a player would notice
+- A draw is allowed at any time, even with an empty column. The stock is gone through only once.
+- Nothing is filed automatically, since a card may be more use on the table after it rolls over.
+- A filed card comes back only by undo.
+- Undo has no limit, and goes back through retries and new deals, so neither asks first.
+- Nothing is saved. Quitting ends the game without asking.
+- A refused move puts the lifted cards back, and says why.
+- The cards that the last draw rolled over have their century highlighted until the next action.
+- "Stuck" is shown only when the stock is empty and no shifting of cards would let another be filed.
+  With over 2,000 positions to try, it isn't shown.
+- A window that's too small takes no moves until it's enlarged.
+- It exits with 0 after q, 130 after Ctrl-C, 1 without a terminal, and 2 for a bad deal number.
