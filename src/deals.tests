@@ -15,6 +15,7 @@ test "the replay rejects moves that are illegal or that stop short" {
 
 test "a number keeps its deal" {
   stock = "46 63 31 61 48 03 93 91 78 36 13 11 26 53 83 66 96 18 73 76 23 21 51 56 43 16 06 86"
-  expect deal(1) == position("41 33 58 | 28 88 81 | 38 68 71 | 01 08 98", stock: stock)
+  expect deal(1)
+    == position("41 33 58 | 28 88 81 | 38 68 71 | 01 08 98", stock: stock, cutoff: 1950)
   expect deal(2) != deal(1)
 }

@@ -11,14 +11,18 @@ fn pile(years: Str) -> List<Card> {
 }
 
 // A position such as "91 61 | 73 | | 08", in which the cards that aren't named have been filed.
-pub fn position(columns: Str, stock: Str = "", cutoff: Cutoff = 1950) -> Game {
+// The holds follow from the stock and the cutoff. 2050 is possible with up to two draws to come.
+pub fn position(columns: Str, stock: Str = "", cutoff: Cutoff = 2050) -> Game {
   piles = columns.split('|').map(years => pile(years))
   unfiled = pile("{columns.replace("|", " ")} {stock}")
+  holds_left = 3 - (7 - pile(stock).size / 4) + (cutoff - 1950) / 20
+  if holds_left is not 0..=3 { panic("no game reaches {cutoff} with this stock") }
   Game {
     columns: [piles[0], piles[1], piles[2], piles[3]],
     stock: pile(stock),
     filed: cards.deck().filter(each_card => not unfiled.has(each_card)),
     cutoff,
+    holds_left,
   }
 }
 
@@ -48,10 +52,10 @@ test "a shift is refused with its reason" {
 }
 
 test "the same cards are a run at one cutoff and not at another" {
-  expect position("01 81 61 |||", cutoff: 1950).run_size(0) == 3
-  expect position("01 81 61 |||", cutoff: 1970).run_size(0) == 1
-  expect position("01 81 61 |||", cutoff: 1990).run_size(0) == 2
-  expect position("01 81 61 |||", cutoff: 2010).run_size(0) == 3
+  expect position("01 81 61 |||", cutoff: 2050).run_size(0) == 3
+  expect position("01 81 61 |||", cutoff: 2070).run_size(0) == 1
+  expect position("01 81 61 |||", cutoff: 2090).run_size(0) == 2
+  expect position("01 81 61 |||", cutoff: 2030).run_size(0) == 3
 }
 
 test "only the earliest unfiled card of a suit is filed, wherever the others are" {
@@ -59,7 +63,7 @@ test "only the earliest unfiled card of a suit is filed, wherever the others are
   expect game.refusal(:file(0)) is none
   expect game.refusal(:file(1)) == :not_earliest and game.refusal(:file(2)) == :not_earliest
   expect game.refusal(:file(3)) == :no_card
-  expect position("61 53 | 71 ||", cutoff: 1970).refusal(:file(1)) is none
+  expect position("61 53 | 71 ||", cutoff: 2070).refusal(:file(1)) is none
 }
 
 test "filing the last card wins" {
@@ -74,7 +78,7 @@ test "a draw deals a card to each column, and its rollover breaks a run without 
   var game = position("01 81 61 | 53 | |", stock: "51 73 76 78")
   expect game.is_about_to_roll(card(61)) and not game.is_about_to_roll(card(81))
   game.play(:draw)
-  expect game == position("01 81 61 51 | 53 73 | 76 | 78", cutoff: 1970)
+  expect game == position("01 81 61 51 | 53 73 | 76 | 78", cutoff: 2070)
   expect game.run_size(0) == 2 and game.run_size(1) == 2
   expect not game.is_about_to_roll(card(81))
 }
@@ -82,7 +86,7 @@ test "a draw deals a card to each column, and its rollover breaks a run without 
 test "a hold deals the same cards, and keeps the run whole" {
   var game = position("01 81 61 | 53 | |", stock: "51 73 76 78")
   game.play(:hold)
-  expect game == Game { ..position("01 81 61 51 | 53 73 | 76 | 78"), holds_left: 2 }
+  expect game == Game { ..position("01 81 61 51 | 53 73 | 76 | 78"), holds_left: 1 }
   expect game.run_size(0) == 4 and game.run_size(1) == 1
 }
 

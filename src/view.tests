@@ -55,20 +55,20 @@ test "f files from the lifted column, or else from the first that can" {
 test "a draw shows the new years, and an edge where the run broke" {
   start = position("81 61 |||", stock: "53 56 58 63")
   before = screen_after(start, "")
-  expect before.contains("╭─♠ 1981 ─╮") and before.contains("│▸♠ 1961 ↻│")
+  expect before.contains("╭─♠ 2081 ─╮") and before.contains("│▸♠ 2061 ↻│")
   drawn = screen_after(start, "d")
-  expect drawn.contains("╭▸♠ 1981 ─╮") and drawn.contains("╭─♠ 2061 ─╮")
-  expect screen_after(start, "h").contains("│▸♠ 1961  │")
+  expect drawn.contains("╭▸♠ 2081 ─╮") and drawn.contains("╭─♠ 2161 ─╮")
+  expect screen_after(start, "h").contains("│▸♠ 2061  │")
 }
 
 test "the sidebar shows the calendar, and what the next draw will do" {
   start = position("81 61 |||", stock: "53 56 58 63")
   before = screen_after(start, "")
-  expect before.contains("50–99 are 19xx") and before.contains("00–49 are 20xx")
-  expect before.contains("↻ 1950–1969 become 2050–2069") and before.contains("DRAWS  1 ▮")
-  expect screen_after(start, "d").contains("70–99 are 19xx")
+  expect before.contains("50–99 are 20xx") and before.contains("00–49 are 21xx")
+  expect before.contains("↻ 2050–2069 become 2150–2169") and before.contains("DRAWS  1 ▮")
+  expect screen_after(start, "d").contains("70–99 are 20xx")
   expect screen_after(start, "d").contains("The calendar has stopped.")
-  expect screen_after(start, "h").contains("HOLDS  2 ●●○")
+  expect screen_after(start, "h").contains("HOLDS  1 ●○○")
 }
 
 test "a rollover sends the oldest cards to the end of their file" {
@@ -92,11 +92,11 @@ test "r retries the deal and n starts another, and u brings back the game that w
 test "even a column of the whole deck shows its uncovered end, and scrolls to its buried one" {
   start = position("{cards.deck().map(card => "{card.digits}").join(" ")} |||")
   bottom = screen_after(start, "")
-  expect bottom.contains("♦ 1998") and bottom.contains("↑23") and not bottom.contains("♠ 2001")
+  expect bottom.contains("♦ 2098") and bottom.contains("↑23") and not bottom.contains("♠ 2101")
   top = screen_after(start, up.repeat(50))
-  expect top.contains("♠ 2001") and top.contains("↓ more") and not top.contains("♦ 1998")
+  expect top.contains("♠ 2101") and top.contains("↓ more") and not top.contains("♦ 2098")
   expect screen_after(start, up.repeat(50) + down.repeat(23)) == bottom
-  expect screen_after(start, "{up.repeat(50)}1").contains("♦ 1998")
+  expect screen_after(start, "{up.repeat(50)}1").contains("♦ 2098")
 }
 
 test "a window that's too small says so, and takes no moves that couldn't be seen" {
