@@ -18,11 +18,31 @@ pub type Cutoff = Int where 1000 <= it <= 9900
 
 pub const deck_size = 40
 
+pub spec fn is_in_deck(card: Card) -> Bool { card.digits % 10 == card.suit.last_digit }
+
+// Each card of the deck is there once, and there's no other.
+pub spec fn is_whole_deck(cards: [Card]) -> Bool {
+  every card: Card { cards.count_of(card) == Int(is_in_deck(card)) }
+}
+
 // One card for each suit and decade.
 pub fn deck() -> List<Card> {
+  claim result.size == 40 and is_whole_deck(result)
+
   var cards = List<Card>()
-  for suit in Suit.all {
+  for at, suit in Suit.all {
+    invariant cards.size == 10 * at
+    invariant every card: Card {
+      cards.count_of(card) == Int(is_in_deck(card) and Int(card.suit) < at)
+    }
+
     for decade in 0..10 {
+      invariant cards.size == 10 * at + decade
+      invariant every card: Card {
+        is_done = Int(card.suit) < at or (card.suit == suit and card.digits < 10 * decade)
+        cards.count_of(card) == Int(is_in_deck(card) and is_done)
+      }
+
       cards.push(Card { suit, digits: decade * 10 + suit.last_digit })
     }
   }
@@ -58,4 +78,10 @@ pub proof fn the_oldest_become_the_newest(rolled: Card, other: Card, from: Cutof
   claim if not other.rolls_over(from, to) {
     rolled.year(from) < other.year(from) and rolled.year(to) > other.year(to)
   }
+}
+
+// Two cards of the deck never show the same year, so the calendar never has a tie to break.
+pub proof fn no_year_is_shared(one: Card, other: Card, cutoff: Cutoff) {
+  require is_in_deck(one), is_in_deck(other), one != other
+  claim one.digits != other.digits and one.year(cutoff) != other.year(cutoff)
 }

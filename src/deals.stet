@@ -21,6 +21,8 @@ fn winnable_deal(number: DealNumber) -> (Game, List<Move>) {
 
   var rng = random.new(number), order = cards.deck()
   loop {
+    invariant cards.is_whole_deck(order)
+
     rng.shuffle(edit order)
     opening = Game.new(order)
     moves = solver.solve(opening) else continue

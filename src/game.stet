@@ -1,7 +1,7 @@
 // The rules of the game. This module knows nothing about the screen.
 part game_rules
 
-import ./cards { Card, Cutoff, deck_size }
+import ./cards { Card, Cutoff, deck_size, is_in_deck, is_whole_deck }
 
 pub const column_count = 4
 pub const first_cutoff = 1950
@@ -39,11 +39,16 @@ pub type Game {
   // Each of the seven draws that has been made has cost either twenty years or one of three holds.
   claim @cutoff == 1950 + 20 * ((7 - @stock.size / 4) - (3 - @holds_left))
 
+  // Each card of the deck is in just one place, and there's no other card.
+  claim every card: Card { copies(self, card) == Int(is_in_deck(card)) }
+
 // Deals the first cards of `order` column by column. The rest are the stock.
 pub fn Game.new(order: [Card]) -> Game {
   require order.size == deck_size
+  proved require is_whole_deck(order)
   claim result.filed.is_empty() and result.cutoff == 1950 and result.holds_left == 3
-  claim every card: Card { copies(result, card) == order.count_of(card) }
+  claim result.stock == order[12..]
+  claim every at in 0..4 { result.columns[at] == order[3 * at..3 * at + 3] }
 
   Game {
     columns: [
@@ -57,8 +62,12 @@ pub fn Game.new(order: [Card]) -> Game {
 }
 
 pub fn Game.is_won(self) -> Bool {
-  claim if result {
-    every card: Card { @filed.count_of(card) == copies(self, card) }
+  claim result == is_whole_deck(@filed)
+
+  // Any card that's left is one that hasn't been filed.
+  prove if @stock.first() is some(card) { @filed.count_of(card) != Int(is_in_deck(card)) }
+  prove every pile in @columns {
+    if pile.first() is some(card) { @filed.count_of(card) != Int(is_in_deck(card)) }
   }
 
   @stock.is_empty() and @columns.all(pile => pile.is_empty())
