@@ -1,7 +1,7 @@
 // Numbered deals, all of which can be won.
 import random
 import ./cards
-import ./game { Game, Move }
+import ./game { Game, Move, Route, can_be_won }
 import ./solver
 
 // Short enough to read out to a friend.
@@ -12,7 +12,13 @@ pub type DealNumber = Int where 1 <= it <= last_number
 pub fn random_number() -> DealNumber { 1 + Random.below(last_number) }
 
 // The same number always gives the same deal.
-pub fn deal(number: DealNumber) -> Game { winnable_deal(number).0 }
+pub fn deal(number: DealNumber) -> Game {
+  claim can_be_won(result)
+  claim result.stock.size == 28 and result.filed.is_empty()
+  claim result.cutoff == 1950 and result.holds_left == 3
+
+  winnable_deal(number).0
+}
 
 // Shuffles until the solver finds a win. Its moves are replayed under the real rules, so a mistake
 // in the solver can't pass off a deal that's impossible.
@@ -32,10 +38,17 @@ fn winnable_deal(number: DealNumber) -> (Game, List<Move>) {
 }
 
 fn wins(opening: Game, moves: [Move]) -> Bool {
+  claim if result { can_be_won(opening) }
+
   var played = copy opening
+  spec var route = Route { positions: [opening] }
   for move in moves {
+    invariant game.leads(route, opening, played)
+
     played.play(move) catch _ { return false }
+    spec route = Route { positions: route.positions + [played] }
   }
 
+  prove game.can_reach(opening, played)
   played.is_won()
 }

@@ -31,7 +31,7 @@ spec fn is_earliest_unfiled(game: Game, card: Card) -> Bool {
     }
 }
 
-spec fn is_legal(game: Game, move: Move) -> Bool {
+pub spec fn is_legal(game: Game, move: Move) -> Bool {
   match move {
     :shift(shift) => {
       from = game.columns[shift.from]
@@ -48,7 +48,7 @@ spec fn is_legal(game: Game, move: Move) -> Bool {
   }
 }
 
-spec fn is_outcome(before: Game, move: Move, after: Game) -> Bool {
+pub spec fn is_outcome(before: Game, move: Move, after: Game) -> Bool {
   after.cutoff == before.cutoff + (if move is :draw { 20 } else { 0 })
     and after.holds_left == before.holds_left - (if move is :hold { 1 } else { 0 })
     and match move {
@@ -84,4 +84,28 @@ spec fn is_dealt(before: Game, after: Game) -> Bool {
     and (every at in 0..4 { after.columns[at] == before.columns[at] + [before.stock[at]] })
     and after.stock == before.stock[4..]
     and after.filed == before.filed
+}
+
+pub spec fn follows(before: Game, after: Game) -> Bool {
+  any move: Move { is_legal(before, move) and is_outcome(before, move, after) }
+}
+
+// The positions that a game passes through. There may be any number of them.
+pub spec data Route { positions: List<Game> }
+
+// Legal moves lead along this route, from `start` to `end`.
+pub spec fn leads(route: Route, start: Game, end: Game) -> Bool {
+  route.positions.first() == start
+    and route.positions.last() == end
+    and every at in 1..route.positions.size {
+      follows(route.positions[at - 1], route.positions[at])
+    }
+}
+
+pub spec fn can_reach(start: Game, end: Game) -> Bool {
+  any route: Route { leads(route, start, end) }
+}
+
+pub spec fn can_be_won(start: Game) -> Bool {
+  any end: Game { can_reach(start, end) and is_whole_deck(end.filed) }
 }
