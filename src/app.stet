@@ -1,7 +1,9 @@
 // The state of the interface, and what the player can do to it.
+part app_rules
+
 import ./cards { Card, Cutoff }
 import ./deals { DealNumber }
-import ./game { Column, Game, Move, Refusal, Shift, column_count }
+import ./game { Column, Game, Move, Refusal, Shift, column_count, follows, is_legal, is_outcome }
 
 // The cards that the player has lifted. They stay in their column until they're placed.
 pub data Hand { column: Column, count: Size }
@@ -29,7 +31,7 @@ pub type App {
   pub readonly game: Game,
   pub readonly hand: Hand? = none,
   pub readonly notice: Notice = :quiet,
-  pub shows_help: Bool = false,
+  pub readonly shows_help: Bool = false,
   // How many rows the player has scrolled up, in columns that are too long for the window.
   pub readonly scroll: Size = 0,
   // The state is copied at every key, so the snapshots are shared between the copies.
@@ -38,7 +40,21 @@ pub type App {
   // Whatever is lifted is in order right now.
   claim if @hand is some(hand) { 1 <= hand.count <= @game.run_size(hand.column) }
 
-pub fn App.new(number: DealNumber) -> App { App { number, game: deals.deal(number) } }
+  // Short of undo or a fresh start, the game changes only by a legal move, which can be undone.
+  claim every method except [undo, start] {
+    costs_nothing(old self, self)
+      or (follows(old @game, @game) and @number == old @number and is_remembered(old self, self))
+  }
+
+  // Choosing what to lift, or where to look, isn't a move.
+  claim every method except [undo, start, play, choose, file] { costs_nothing(old self, self) }
+
+pub fn App.new(number: DealNumber) -> App {
+  claim result.number == number and result.game == deals.deal(number)
+  claim result.hand is none and result.history.is_empty()
+
+  App { number, game: deals.deal(number) }
+}
 
 // Lifts this column's run, or places the lifted cards on it.
 pub fn App.choose(edit self, column: Column) {
@@ -83,6 +99,8 @@ pub fn App.scroll_by(edit self, rows: Int, limit: Size) {
   @scroll = (min(@scroll, limit) + rows).clamp(0, limit)
 }
 
+pub fn App.toggle_help(edit self) { @shows_help = not @shows_help }
+
 // Files from the lifted column, or else from the first column that has a card to file.
 pub fn App.file(edit self) {
   if @hand is some(hand) { return @play(:file(hand.column)) }
@@ -94,12 +112,7 @@ pub fn App.file(edit self) {
 }
 
 pub fn App.play(edit self, move: Move) {
-  // A refused move costs nothing, and any other is remembered for undo.
-  claim if (old @game).refusal(move) is none {
-    @history == old @history + [Frozen.of(Snapshot { number: @number, game: old @game })]
-  } else {
-    @game == old @game and @history == old @history
-  }
+  claim is_played_if_legal(old self, move, self) and @hand is none
 
   before = Snapshot { number: @number, game: @game }
   (@hand, @scroll) = (none, 0)
@@ -120,6 +133,9 @@ pub fn App.play(edit self, move: Move) {
 
 // Starts a deal from its beginning. This can be undone too, so a slip of the finger loses nothing.
 pub fn App.start(edit self, number: DealNumber) {
+  claim @number == number and @game == deals.deal(number) and @hand is none
+  claim is_remembered(old self, self)
+
   @history.push(Frozen.of(Snapshot { number: @number, game: @game }))
   (@number, @game, @hand, @notice) = (number, deals.deal(number), none, :dealt)
   @scroll = 0
@@ -129,8 +145,10 @@ pub fn App.undo(edit self) {
   claim if (old @history).last() is some(before) {
     @game == before.game and @number == before.number and @history + [before] == old @history
   } else {
-    @game == old @game
+    costs_nothing(old self, self)
   }
+
+  claim @hand is none
 
   (@hand, @scroll) = (none, 0)
   before = @history.pop() else {

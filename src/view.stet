@@ -36,7 +36,7 @@ pub fn show(edit state: App) {
       )
     } else if state.shows_help {
       ui.text(help.page)
-      if ui.is_pressed(:char('?')) or ui.is_pressed(:escape) { state.shows_help = false }
+      if ui.is_pressed(:char('?')) or ui.is_pressed(:escape) { state.toggle_help() }
     } else {
       card_table(state)
       play_keys(edit state)
@@ -100,7 +100,7 @@ fn play_keys(edit state: App) {
   if ui.is_pressed(:char('u')) { state.undo() }
   if ui.is_pressed(:char('r')) { state.start(state.number) }
   if ui.is_pressed(:char('n')) { state.start(deals.random_number()) }
-  if ui.is_pressed(:char('?')) { state.shows_help = true }
+  if ui.is_pressed(:char('?')) { state.toggle_help() }
   if ui.is_pressed(:escape) { state.put_back() }
 }
 

@@ -1,0 +1,27 @@
+// What the player's actions may do to the game, which the claims in app.stet hold the code to.
+part of app
+
+spec fn costs_nothing(before: App, after: App) -> Bool {
+  after.game == before.game and after.number == before.number and after.history == before.history
+}
+
+// The position that was left is the next one for undo, and no earlier one is forgotten.
+spec fn is_remembered(before: App, after: App) -> Bool {
+  after.history
+    == before.history + [Frozen.of(Snapshot { number: before.number, game: before.game })]
+}
+
+spec fn is_played(before: App, move: Move, after: App) -> Bool {
+  is_legal(before.game, move)
+    and is_outcome(before.game, move, after.game)
+    and after.number == before.number
+    and is_remembered(before, after)
+}
+
+spec fn is_played_if_legal(before: App, move: Move, after: App) -> Bool {
+  if is_legal(before.game, move) {
+    is_played(before, move, after)
+  } else {
+    costs_nothing(before, after) and after.notice is :refused(refused, _) and refused == move
+  }
+}
