@@ -58,6 +58,13 @@ pub fn App.new(number: DealNumber) -> App {
 
 // Lifts this column's run, or places the lifted cards on it.
 pub fn App.choose(edit self, column: Column) {
+  claim match old @hand {
+    none => costs_nothing(old self, self) and holds_whole_run(self, column)
+    some(hand) if hand.column == column => costs_nothing(old self, self) and @hand is none
+    some(hand) => @hand is none
+      and is_played_if_legal(old self, :shift(longest_shift(old @game, hand, column)), self)
+  }
+
   hand = @hand else return @lift(column)
   if hand.column == column { return @put_back() }
   @play(:shift(longest_shift(@game, hand, column)))
@@ -75,6 +82,13 @@ fn App.lift(edit self, column: Column) {
 
 // Moves as many of the lifted cards as fit. If none do, this is a shift of one card, to be refused.
 pub fn longest_shift(position: Game, hand: Hand, to: Column) -> Shift {
+  claim result.from == hand.column and result.to == to and 1 <= result.count <= max(hand.count, 1)
+  claim every count in 1..=hand.count {
+    if can_place(position, hand, count, to) {
+      is_legal(position, :shift(result)) and count <= result.count
+    }
+  }
+
   for count in reverse 2..=hand.count {
     shift = Shift { from: hand.column, count, to }
     if position.refusal(:shift(shift)) is none { return shift }
@@ -83,15 +97,25 @@ pub fn longest_shift(position: Game, hand: Hand, to: Column) -> Shift {
   Shift { from: hand.column, count: 1, to }
 }
 
-pub fn App.put_back(edit self) { (@hand, @notice) = (none, :quiet) }
+pub fn App.put_back(edit self) {
+  claim @hand is none
+
+  (@hand, @notice) = (none, :quiet)
+}
 
 pub fn App.lift_more(edit self) {
+  claim @hand == (old @hand).map(hand => {
+    Hand { ..hand, count: min(hand.count + 1, @game.run_size(hand.column)) }
+  })
+
   if @hand is some(hand) and hand.count < @game.run_size(hand.column) {
     @hand = Hand { ..hand, count: hand.count + 1 }
   }
 }
 
 pub fn App.lift_fewer(edit self) {
+  claim @hand == (old @hand).map(hand => Hand { ..hand, count: max(hand.count - 1, 1) })
+
   if @hand is some(hand) and hand.count > 1 { @hand = Hand { ..hand, count: hand.count - 1 } }
 }
 
@@ -103,6 +127,14 @@ pub fn App.toggle_help(edit self) { @shows_help = not @shows_help }
 
 // Files from the lifted column, or else from the first column that has a card to file.
 pub fn App.file(edit self) {
+  claim if old @hand is some(hand) {
+    is_played_if_legal(old self, :file(hand.column), self)
+  } else {
+    files_leftmost(old self, self)
+  }
+
+  claim @hand is none
+
   if @hand is some(hand) { return @play(:file(hand.column)) }
   for column in 0..column_count {
     if @game.refusal(:file(column)) is none { return @play(:file(column)) }

@@ -25,3 +25,24 @@ spec fn is_played_if_legal(before: App, move: Move, after: App) -> Bool {
     costs_nothing(before, after) and after.notice is :refused(refused, _) and refused == move
   }
 }
+
+spec fn can_place(position: Game, hand: Hand, count: Size, to: Column) -> Bool {
+  is_legal(position, :shift(Shift { from: hand.column, count, to }))
+}
+
+// `Game.run_size` has claims of its own, which leave it just one possible answer.
+spec fn holds_whole_run(state: App, column: Column) -> Bool {
+  if state.hand is some(hand) {
+    hand.column == column and hand.count == state.game.run_size(column)
+  } else {
+    state.game.columns[column].is_empty()
+  }
+}
+
+spec fn files_leftmost(before: App, after: App) -> Bool {
+  if range_list(0, 4).first_where(column => is_legal(before.game, :file(column))) is some(column) {
+    is_played(before, :file(column), after)
+  } else {
+    costs_nothing(before, after) and after.notice is :nothing_to_file
+  }
+}
