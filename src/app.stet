@@ -40,6 +40,9 @@ pub type App {
   // Whatever is lifted is in order right now.
   claim if @hand is some(hand) { 1 <= hand.count <= @game.run_size(hand.column) }
 
+  // A rollover is reported only from the cutoff that the last draw left behind.
+  claim if @notice is :drew(from) { from + 20 == @game.cutoff }
+
   // Short of undo or a fresh start, the game changes only by a legal move, which can be undone.
   claim every method except [undo, start] {
     costs_nothing(old self, self)
@@ -145,6 +148,7 @@ pub fn App.file(edit self) {
 
 pub fn App.play(edit self, move: Move) {
   claim is_played_if_legal(old self, move, self) and @hand is none
+  claim (@notice is :drew(_)) == (move is :draw and is_legal(old @game, move))
 
   before = Snapshot { number: @number, game: @game }
   (@hand, @scroll) = (none, 0)
@@ -193,5 +197,7 @@ pub fn App.undo(edit self) {
 
 // Whether the last key changed this card's century.
 pub fn App.has_just_rolled(self, card: Card) -> Bool {
+  claim result == (@notice is :drew(from) and card.year(from) != card.year(@game.cutoff))
+
   @notice is :drew(from) and card.rolls_over(from, @game.cutoff)
 }

@@ -73,10 +73,16 @@ pub fn Game.is_won(self) -> Bool {
   @stock.is_empty() and @columns.all(pile => pile.is_empty())
 }
 
-pub fn Game.draws_left(self) -> Size { @stock.size / column_count }
+pub fn Game.draws_left(self) -> Size {
+  claim 4 * result == @stock.size
+
+  @stock.size / column_count
+}
 
 // Whether this card would change century at the next draw.
 pub fn Game.is_about_to_roll(self, card: Card) -> Bool {
+  claim result == (is_legal(self, :draw) and card.year(@cutoff + 20) != card.year(@cutoff))
+
   @draws_left() > 0 and card.rolls_over(@cutoff, @cutoff + years_per_draw)
 }
 
@@ -97,6 +103,8 @@ pub fn Game.run_size(self, column: Column) -> Size {
 
 // Whether no unfiled card of this one's suit is earlier.
 pub fn Game.is_due(self, card: Card) -> Bool {
+  claim result == is_earliest_unfiled(self, card)
+
   not has_earlier(@stock, card, @cutoff)
     and not @columns.any(pile => has_earlier(pile, card, @cutoff))
 }
@@ -108,6 +116,7 @@ fn has_earlier(pile: [Card], card: Card, cutoff: Cutoff) -> Bool {
 // Why a move can't be played, or none if it can.
 pub fn Game.refusal(self, move: Move) -> Refusal? {
   claim (result is none) == is_legal(self, move)
+  claim if result is some(reason) { is_true_reason(self, move, reason) }
 
   match move {
     :shift(shift) => @shift_refusal(shift)

@@ -48,6 +48,29 @@ pub spec fn is_legal(game: Game, move: Move) -> Bool {
   }
 }
 
+// What the player is told about a refused move is so.
+spec fn is_true_reason(game: Game, move: Move, reason: Refusal) -> Bool {
+  match reason {
+    :no_card => match move {
+      :shift(shift) => not 1 <= shift.count <= game.columns[shift.from].size
+      :file(column) => game.columns[column].size == 0
+      :draw | :hold => false
+    }
+    :same_column => move is :shift(shift) and shift.from == shift.to
+    :out_of_order =>
+      move is :shift(shift) and not ends_in_run(game.columns[shift.from], shift.count, game.cutoff)
+    :does_not_fit => move is :shift(shift)
+      and game.columns[shift.from].last_items(shift.count).first() is some(card)
+      and game.columns[shift.to].last() is some(below)
+      and not is_earlier_in_suit(card, below, game.cutoff)
+    :not_earliest => move is :file(column)
+      and game.columns[column].last() is some(card)
+      and not is_earliest_unfiled(game, card)
+    :no_stock => move is :draw | :hold and game.stock.size == 0
+    :no_holds => move is :hold and game.holds_left == 0
+  }
+}
+
 pub spec fn is_outcome(before: Game, move: Move, after: Game) -> Bool {
   after.cutoff == before.cutoff + (if move is :draw { 20 } else { 0 })
     and after.holds_left == before.holds_left - (if move is :hold { 1 } else { 0 })

@@ -17,6 +17,26 @@ test "a refusal names the cards by their full years" {
   expect message_after(start, :file(3)) == "That column is empty."
 }
 
+test "every other refusal says why" {
+  start = position("51 63 | 71 ||", cutoff: 2030)
+  expect message_after(start, :shift(Shift { from: 0, count: 2, to: 2 }))
+    == "Those cards aren't in order right now."
+  expect message_after(start, :shift(Shift { from: 0, count: 1, to: 0 }))
+    == "The cards are there already."
+  expect message_after(start, each(Move.draw, :hold))
+    == "The stock is empty, so the calendar has stopped."
+  expect message_after(position("51 |||", stock: "53 56 58 63", cutoff: 2010), :hold)
+    == "You have no holds left."
+}
+
+test "f and u say so when there's nothing for them to do" {
+  var state = playing(position("51 63 | 53 73 ||"))
+  state.file()
+  expect message(state) == "No card that's due ▸ is uncovered."
+  state.undo()
+  expect message(state) == "There's nothing to undo."
+}
+
 test "a draw reports the runs that it broke and made" {
   start = position("81 61 | 66 86 | 73 | 68 88", stock: "51 56 63 58 01 03 06 08")
   expect message_after(start, :draw)
