@@ -1,5 +1,10 @@
 // Searches ahead: for a way to win, with the stock in view, and for whether a game is lost.
-import ./game { Game, Move, Shift, column_count }
+part solver_proofs
+
+import ./cards { Card, is_in_deck }
+import ./game {
+  Game, Move, Route, Shift, column_count, can_be_won, can_reach, is_legal, is_outcome, leads,
+}
 
 // These decide which shuffles are solved, so changing them or `clutter` changes numbered deals.
 const positions_between_draws = 120
@@ -18,6 +23,8 @@ fn Line.then(self, move: Move) -> Line? {
 }
 
 fn after(position: Game, legal_move: Move) -> Game {
+  claim is_outcome(position, legal_move, result)
+
   var next = copy position
   next.play(legal_move) catch _ { panic("the move is legal") }
   next
@@ -59,15 +66,64 @@ fn is_tidier(a: Line, b: Line) -> Bool { a.clutter < b.clutter }
 // Whether the stock is empty, and no way of shifting the cards would let another be filed. If there
 // are too many ways to try, this gives the player the benefit of the doubt.
 pub fn is_dead_end(start: Game) -> Bool {
+  claim if result {
+    start.stock.is_empty() and every end: Game {
+      if can_reach(start, end) { end.filed == start.filed }
+    }
+  }
+
+  // Nobody is told to give up on a game that could still be won.
+  claim if result { not can_be_won(start) }
+
   if start.draws_left() > 0 or start.is_won() { return false }
+  prove every other: Game {
+    if differs_only_in_columns(other, start) and key_of(other) == key_of(start) { other == start }
+  } by {
+    keys_tell_positions_apart(other, start)
+  }
+
   var open: List<Game> = [start], seen = Set.of([fingerprint(start)])
   while open.pop() is some(position) {
+    invariant is_seen(start, start, seen)
+    invariant every waiting in open { differs_only_in_columns(waiting, start) }
+    invariant every other: Game {
+      if is_seen(other, start, seen) { open.has(other) or is_explored(other, start, seen) }
+    }
+
     if seen.size > dead_end_positions { return false }
-    for move in table_moves(position) {
+    moves = table_moves(position)
+    for at, move in moves {
+      invariant is_seen(start, start, seen)
+      invariant every waiting in open { differs_only_in_columns(waiting, start) }
+      invariant every tried in moves[..at] { stays_within(position, tried, start, seen) }
+      invariant every other: Game {
+        if is_seen(other, start, seen) {
+          other == position or open.has(other) or is_explored(other, start, seen)
+        }
+      }
+
       if move is :file(_) { return false }
       next = after(position, move)
+      prove every other: Game {
+        if differs_only_in_columns(other, next) and key_of(other) == key_of(next) { other == next }
+      } by {
+        keys_tell_positions_apart(other, next)
+      }
+
+      prove every other: Game {
+        if is_outcome(position, move, other) { other == next }
+      }
+
       if seen.add(fingerprint(next)) { open.push(next) }
     }
+  }
+
+  prove every end: Game {
+    every route: Route {
+      if leads(route, start, end) { is_seen(end, start, seen) }
+    }
+  } by {
+    no_route_leaves(route, start, end, seen)
   }
 
   true
@@ -75,11 +131,23 @@ pub fn is_dead_end(start: Game) -> Bool {
 
 // Every legal move apart from a draw or a hold.
 fn table_moves(position: Game) -> List<Move> {
+  claim every move: Move {
+    result.has(move) == (is_legal(position, move) and move is :shift(_) | :file(_))
+  }
+
   var moves = List<Move>()
   for from in 0..column_count {
+    invariant lists_moves_before(moves, position, from, 0, 0)
+
     moves.push(:file(from))
-    for count in 1..=position.run_size(from) {
-      for to in 0..column_count { moves.push(:shift(Shift { from, count, to })) }
+    for count in 1..position.run_size(from) + 1 {
+      invariant lists_moves_before(moves, position, from, count, 0)
+
+      for to in 0..column_count {
+        invariant lists_moves_before(moves, position, from, count, to)
+
+        moves.push(:shift(Shift { from, count, to }))
+      }
     }
   }
 
@@ -106,9 +174,14 @@ fn clutter(position: Game) -> Int {
 
 // Tells apart the positions that arise between two draws. The cutoff follows from the holds.
 fn fingerprint(position: Game) -> List<u8> {
+  claim result == key_of(position)
+
   end_of_column: u8 = 100
   var bytes: List<u8> = [u8(position.holds_left)]
-  for pile in position.columns {
+  for at, pile in position.columns {
+    invariant bytes
+      == [u8(position.holds_left)] + position.columns[..at].flat_map(done => pile_key(done))
+
     for card in pile { bytes.push(u8(card.digits)) }
     bytes.push(end_of_column)
   }
