@@ -1,3 +1,4 @@
+import random
 import ./game { position }
 
 test "it digs out a buried card" {
@@ -26,4 +27,53 @@ test "a game isn't at a dead end while there's a draw, a card to dig out, or a w
   expect not is_dead_end(position("51 63 | 53 66 | 56 68 | 58 61", stock: "71 73 76 78"))
   expect not is_dead_end(position("51 63 | 53 73 | 56 68 | 58 61"))
   expect not is_dead_end(position("|||"))
+}
+
+// A slow model of the search. It counts the positions that shifts can reach, by trying every shift
+// in each of them, and gives none if a card can be filed in any.
+fn dead_end_size(start: Game) -> Int? {
+  var reached: List<Game> = [start], seen = Set.of([start.columns]), done = 0
+  while done < reached.size {
+    current = copy reached[done]
+    done += 1
+    for from in 0..4 {
+      if current.refusal(:file(from)) is none { return none }
+      for count in 1..=current.columns[from].size {
+        for to in 0..4 {
+          var next = copy current
+          next.play(:shift(Shift { from, count, to })) catch _ { continue }
+          if seen.add(next.columns) { reached.push(next) }
+        }
+      }
+    }
+  }
+
+  reached.size
+}
+
+// Some of the deck, heaped on the columns after the last draw. About a quarter are dead ends.
+fn endgame(seed: Int) -> Game {
+  var rng = random.new(seed), order = cards.deck(), piles = List.filled(4, Text())
+  rng.shuffle(edit order)
+  for card in order[..12 + rng.below(29)] { piles[rng.below(4)] += " {card.digits}" }
+  position(piles.join("|"), cutoff: 2030 + 20 * rng.below(4))
+}
+
+test "a dead end is noticed exactly when a slow model finds one" {
+  var dead_ends = 0, ways_out = 0
+  for seed in 0..400 {
+    start = endgame(seed)
+    size = dead_end_size(start)
+    expect is_dead_end(start) == (size is some(positions) and positions <= 2000)
+    if size is none { ways_out += 1 } else { dead_ends += 1 }
+  }
+
+  expect dead_ends >= 50 and ways_out >= 50
+}
+
+test "the search gives up only beyond 2,000 positions" {
+  under = position("51 53 56 58 63 66 68 73 11 01 91 81 71 61 |||")
+  expect dead_end_size(under) == 1951 and is_dead_end(under)
+  over = position("51 53 56 58 63 66 68 13 03 93 83 73 | 01 91 81 71 61 ||")
+  expect dead_end_size(over) == 2025 and not is_dead_end(over)
 }

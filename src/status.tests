@@ -54,3 +54,15 @@ test "a player who's stuck is told so" {
   start = position("51 | 53 | 56 | 58", stock: "63 66 68 61")
   expect message_after(start, :hold).starts_with("Stuck")
 }
+
+test "a player who can draw, or dig out a card, isn't told that they're stuck" {
+  can_dig = position("51 | 53 | 56 | 58", stock: "63 73 68 61")
+  expect message_after(can_dig, :hold).starts_with("You hold")
+  can_draw = position("51 | 53 | 56 | 58", stock: "63 66 68 61 71 73 76 78")
+  expect message_after(can_draw, :hold).starts_with("You hold")
+}
+
+test "a player who's stuck is still told why a move was refused" {
+  expect message_after(position("51 63 | 53 66 | 56 68 | 58 61"), :file(0))
+    == "♥ 2053 has to be filed before ♥ 2063."
+}
