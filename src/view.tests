@@ -1,18 +1,9 @@
 // A Session runs the view with no terminal.
-import extra/tui { Frame }
 import ./app { playing }
 import ./cards
 import ./game { position }
+import ./screens { counted_year, down, keys_for, press, tall_window, up }
 import ./solver
-
-const up = "\x1b[A"
-const down = "\x1b[B"
-
-fn press(edit state: App, keys: Str, size: (Int, Int) = (80, 24)) -> Frame {
-  var session = ui.Session.new(size)
-  session.send_keys(keys)
-  session.render((edit provider) => with ui.View = edit provider { show(edit state) })
-}
 
 fn after(start: game.Game, keys: Str) -> game.Game {
   var state = playing(start)
@@ -118,19 +109,6 @@ test "a win is stamped with the year" {
   expect not screen_after(position("81 61 |||"), "f").contains("RECORDS OFFICE")
 }
 
-// The keys for a move, which lift the whole run and then put back what's to stay.
-fn keys_for(start: game.Game, move: game.Move) -> Text {
-  match move {
-    :shift(shift) => {
-      staying = start.run_size(shift.from) - shift.count
-      "{shift.from + 1}{down.repeat(staying)}{shift.to + 1}"
-    }
-    :file(column) => "{column + 1}f"
-    :draw => "d"
-    :hold => "h"
-  }
-}
-
 // The cards that the screen shows in a column, as in "♠ 1961".
 fn faces_on_screen(screen: Str, column: Int) -> List<Text> {
   screen.lines().filter_map(line => {
@@ -142,27 +120,18 @@ fn faces_on_screen(screen: Str, column: Int) -> List<Text> {
   })
 }
 
-// Works each year out by counting up from the cutoff.
 fn expect_true_faces(screen: Str, shown: game.Game) {
   for column, pile in shown.columns {
-    expected = pile.map(card => {
-      var year: Int = shown.cutoff
-      while year % 100 != card.digits { year += 1 }
-      "{card.suit.symbol} {year}"
-    })
-
+    expected = pile.map(card => "{card.suit.symbol} {counted_year(card, shown.cutoff)}")
     expect faces_on_screen(screen, column) == expected
   }
 }
-
-// Tall enough for a column of the whole deck.
-const tall_window = (80, 47)
 
 test "a deal can be won by keys, with every card showing its year" (number: deals.DealNumber) {
   set_time_limit(120s)
   var state = App.new(number), expected = deals.deal(number)
   for move in solver.solve(state.game) else panic("every deal is solved") {
-    screen = press(edit state, keys_for(expected, move), tall_window).text()
+    screen = press(edit state, keys_for(expected, move).join(""), tall_window).text()
     expected.play(move)
     expect state.game == expected
     expect_true_faces(screen, expected)

@@ -1,0 +1,120 @@
+// Helpers that play games through the view, and keep each screen with its styles. They also work
+// out what the screen ought to say, slowly, and without the code that draws it.
+import random
+import extra/term_ui as ui
+import extra/tui { Frame, Style }
+import ./app { App }
+import ./cards { Card }
+import ./deals { DealNumber }
+import ./game { Game, Move }
+import ./solver
+import ./view
+
+pub const up = "\x1b[A"
+pub const down = "\x1b[B"
+
+// Tall enough for a column of the whole deck.
+pub const tall_window = (80, 47)
+
+pub fn press(edit state: App, keys: Str, size: (Int, Int) = (80, 24)) -> Frame {
+  var session = ui.Session.new(size)
+  session.send_keys(keys)
+  session.render((edit provider) => with ui.View = edit provider { view.show(edit state) })
+}
+
+// The keys for a move, which lift the whole run and then put back what's to stay.
+pub fn keys_for(start: Game, move: Move) -> List<Text> {
+  match move {
+    :shift(shift) => {
+      var keys: List<Text> = ["{shift.from + 1}"]
+      for _ in shift.count..start.run_size(shift.from) { keys.push(down) }
+      keys + ["{shift.to + 1}"]
+    }
+    :file(column) => ["{column + 1}", "f"]
+    :draw => ["d"]
+    :hold => ["h"]
+  }
+}
+
+// Works a card's year out by counting up from the cutoff.
+pub fn counted_year(card: Card, cutoff: Int) -> Int {
+  var year = cutoff
+  while year % 100 != card.digits { year += 1 }
+  year
+}
+
+pub fn is_next_to_file(card: Card, shown: Game) -> Bool {
+  unfiled = cards.deck().filter(other => other.suit == card.suit and not shown.filed.has(other))
+  unfiled.min_by(other => counted_year(other, shown.cutoff)) == card
+}
+
+pub data Cell { char: Char, style: Style }
+pub data Screen { rows: List<List<Cell>> }
+
+pub fn Screen.of(frame: Frame) -> Screen {
+  rows = frame.runs().map(runs => {
+    var cells = List<Cell>()
+    for run in runs {
+      for char in run.text.chars { cells.push(Cell { char, style: run.style }) }
+    }
+
+    cells.grow_to(frame.columns, Cell { char: ' ', style: Style {} })
+    cells
+  })
+
+  Screen { rows }
+}
+
+pub fn Screen.cells(self, left: Int, row: Int, width: Int) -> [Cell] {
+  @rows[row][left..left + width]
+}
+
+pub fn Screen.text(self, left: Int, row: Int, width: Int) -> Text {
+  @cells(left, row, width).map(cell => "{cell.char}").join("")
+}
+
+// What's on the screen after a key, and the cutoff from before the player's last action.
+pub data Shot { state: App, screen: Screen, earlier_cutoff: Int }
+
+fn shots(number: DealNumber, keys: [Text]) -> List<Shot> {
+  var state = App.new(number), taken = List<Shot>(), earlier_cutoff: Int = state.game.cutoff
+  for key in keys {
+    before = state.game.cutoff
+    screen = Screen.of(press(edit state, key, tall_window))
+    if key != up and key != down {
+      earlier_cutoff = if key == "d" { before } else { state.game.cutoff }
+    }
+
+    taken.push(Shot { state, screen, earlier_cutoff })
+  }
+
+  taken
+}
+
+fn winning_keys(number: DealNumber) -> List<Text> {
+  var played = deals.deal(number), keys = List<Text>()
+  for move in solver.solve(played) else panic("every deal is solved") {
+    keys.append(keys_for(played, move))
+    played.play(move)
+  }
+
+  keys
+}
+
+fn idle_keys(seed: Int) -> List<Text> {
+  keys = "1 2 3 4 1 2 3 4 1 2 3 4 f f d d h u {up} {down} \x1b".words().map(key => copy key)
+  var rng = random.new(seed)
+  List.filled_by(100, _ => keys[rng.below(keys.size)])
+}
+
+pub type Tour = every_cutoff | a_win | aimless
+
+// The screens of a few games. Between them they reach every cutoff, and every kind of mark.
+pub fn Tour.shots(self) -> List<Shot> {
+  match self {
+    :every_cutoff =>
+      shots(2, "d d d d d d d d u u r h h h h d d d d n".words().map(key => copy key))
+    :a_win => shots(3, winning_keys(3))
+    :aimless => shots(4, idle_keys(1) + ["r"] + idle_keys(2))
+  }
+}
