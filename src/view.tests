@@ -2,7 +2,7 @@
 import ./app { playing }
 import ./cards
 import ./game { position }
-import ./screens { counted_year, down, keys_for, press, tall_window, up }
+import ./screens { Screen, Tour, counted_year, down, keys_for, press, tall_window, up }
 import ./solver
 
 fn after(start: game.Game, keys: Str) -> game.Game {
@@ -21,6 +21,39 @@ test "two keys move as much of a run as fits" {
   expect after(start, "12") == position("01 91 | 81 61 | | 53")
   expect after(start, "13") == position("| 81 | 01 91 61 | 53")
   expect after(start, each("14", "11", "3")) == start
+}
+
+const play_key_names = ["1", "2", "3", "4", "f", "d", "h", "u", "r", "\x1b", up, down]
+
+// What README.md's table says that a key does. The actions themselves have claims.
+fn act(edit state: App, key: Str) {
+  match key {
+    "1" => state.choose(0)
+    "2" => state.choose(1)
+    "3" => state.choose(2)
+    "4" => state.choose(3)
+    "f" => state.file()
+    "d" => state.play(:draw)
+    "h" => state.play(:hold)
+    "u" => state.undo()
+    "r" => state.start(state.number)
+    "\x1b" => state.put_back()
+    "\x1b[A" => state.lift_more()
+    "\x1b[B" => state.lift_fewer()
+    else => {}
+  }
+}
+
+test "each key does its own action and no other, with or without cards lifted" {
+  for at, shot in each(Tour.all).shots() {
+    if at % 7 != 0 { continue }
+    for key in play_key_names[..] + ["0", "5", "x", " "] {
+      var pressed = copy shot.state, expected = copy shot.state
+      _ = press(edit pressed, key, tall_window)
+      act(edit expected, key)
+      expect pressed == expected
+    }
+  }
 }
 
 test "the arrows choose how much to lift, within the run" {
@@ -80,6 +113,32 @@ test "r retries the deal and n starts another, and u brings back the game that w
   expect press(edit state, "uu").text().contains("Deal 1\n") and state.game == left
 }
 
+test "n gives a different deal each time, whose number is shown and is kept by r" {
+  var state = App.new(1), numbers = Set.of([1])
+  for _ in 0..5 {
+    screen = press(edit state, "n").text()
+    number = state.number
+    expect numbers.add(number) and screen.contains("Deal {number}\n")
+    expect press(edit state, "dr").text().contains("Deal {number}, from the start.")
+    expect state.game == deals.deal(number)
+  }
+}
+
+test "a refused move puts the lifted cards back, and says why in red" {
+  var state = playing(position("51 | 53 ||"))
+  screen = Screen.of(press(edit state, "12"))
+  expect state.hand is none and screen.text(0, 22, 80).starts_with("♠ 2051 can't go on ♥ 2053.")
+  expect screen.rows[22][0].style.color == :red
+  expect Screen.of(press(edit state, "f")).rows[22][0].style.color == :usual
+  expect Screen.of(press(edit state, "f")).rows[22][0].style.color == :green
+}
+
+test "the status line counts the lifted cards" {
+  start = position("53 01 91 61 |||")
+  expect screen_after(start, "1").contains("\n3 cards lifted.")
+  expect screen_after(start, "1{down}{down}").contains("\n1 card lifted.")
+}
+
 test "even a column of the whole deck shows its uncovered end, and scrolls to its buried one" {
   start = position("{cards.deck().map(card => "{card.digits}").join(" ")} |||")
   bottom = screen_after(start, "")
@@ -102,6 +161,22 @@ test "? shows all of the rules in the smallest window, and the game waits behind
   screen = press(edit state, "?d", size: (79, 22)).text()
   expect help.page.lines().all(line => screen.contains(line)) and state.game == deals.deal(1)
   expect press(edit state, each("?", "\x1b")).text().contains("CUTOFF")
+}
+
+test "only q gets past the rules page or a window that's too small" {
+  var state = App.new(1)
+  (opening_keys, size) = each(("d1?", (80, 24)), ("d1", (78, 24)), ("d1", (80, 21)))
+  _ = press(edit state, opening_keys)
+  before = copy state
+  for key in play_key_names.filter(name => name != "\x1b") + ["n"] {
+    _ = press(edit state, key, size)
+    expect state == before
+  }
+
+  var session = ui.Session.new(size)
+  session.send_keys("q")
+  _ = session.render((edit provider) => with ui.View = edit provider { show(edit state) })
+  expect session.has_quit()
 }
 
 test "a win is stamped with the year" {
