@@ -1,6 +1,8 @@
 // These read the columns off the screen after every key, and compare them with the position.
 import ./app { playing }
-import ./screens { Screen, Shot, Tour, counted_year, is_next_to_file, press, tall_window, up }
+import ./screens {
+  Screen, Shot, Tour, counted_year, goes_on, is_next_to_file, press, tall_window, up,
+}
 
 const heading_row = 2
 const first_card_row = 3
@@ -15,10 +17,6 @@ fn for_each_column(check: fn(Shot, Column)) {
 
 fn line_of(shot: Shot, column: Column, at: Int) -> Text {
   shot.screen.text(12 * column, first_card_row + at, 12)
-}
-
-fn goes_on(card: Card, below: Card, cutoff: Int) -> Bool {
-  card.suit == below.suit and counted_year(card, cutoff) < counted_year(below, cutoff)
 }
 
 // A card's row, such as "╭▸♠ 1961 ↻╮".
@@ -107,6 +105,16 @@ test "a long column shows the rows that it's scrolled to, and counts the cards a
     expect screen.text(0, row, 12) == full.text(0, row + hidden, 12)
     expect screen.text(12, row, 36) == full.text(12, row, 36)
   }
+}
+
+test "a card is in the color of its suit, and each suit has its own" {
+  expect Set.of(Suit.all.map(suit => suit_color(suit))).size == 4
+  for_each_column((shot, column) => {
+    for at, card in shot.state.game.columns[column] {
+      symbol = shot.screen.rows[first_card_row + at][12 * column + 2]
+      expect symbol.style.color == suit_color(card.suit)
+    }
+  })
 }
 
 test "the tours show every mark" {

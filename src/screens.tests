@@ -43,6 +43,10 @@ pub fn counted_year(card: Card, cutoff: Int) -> Int {
   year
 }
 
+pub fn goes_on(card: Card, below: Card, cutoff: Int) -> Bool {
+  card.suit == below.suit and counted_year(card, cutoff) < counted_year(below, cutoff)
+}
+
 pub fn is_next_to_file(card: Card, shown: Game) -> Bool {
   unfiled = cards.deck().filter(other => other.suit == card.suit and not shown.filed.has(other))
   unfiled.min_by(other => counted_year(other, shown.cutoff)) == card

@@ -1,5 +1,6 @@
 import ./app { playing }
 import ./game { Shift, position }
+import ./screens { Tour, counted_year, goes_on, is_next_to_file }
 
 fn message_after(start: Game, move: Move) -> Text {
   var state = playing(start)
@@ -44,6 +45,13 @@ test "a draw reports the runs that it broke and made" {
   expect message_after(start, :hold) == "You hold the calendar at 2050. Nothing rolls over."
 }
 
+test "undo is announced" {
+  var state = playing(position("81 61 |||"))
+  state.file()
+  state.undo()
+  expect message(state) == "Undone."
+}
+
 test "filing the last card is announced as a win" {
   expect message_after(position("81 61 |||"), :file(0)) == "Filed ♠ 2061."
   expect message_after(position("61 |||"), :file(0))
@@ -65,4 +73,48 @@ test "a player who can draw, or dig out a card, isn't told that they're stuck" {
 test "a player who's stuck is still told why a move was refused" {
   expect message_after(position("51 63 | 53 66 | 56 68 | 58 61"), :file(0))
     == "♥ 2053 has to be filed before ♥ 2063."
+}
+
+fn counted_name(card: Card, shown: Game) -> Text {
+  "{card.suit.symbol} {counted_year(card, shown.cutoff)}"
+}
+
+test "at every cutoff, filing names the card and the one that's due by today's years" {
+  for shot in each(Tour.all).shots() {
+    shown = shot.state.game
+    for column, pile in shown.columns {
+      card = pile.last() else continue
+      due = cards.deck()
+          .first_where(other => other.suit == card.suit and is_next_to_file(other, shown))
+        else panic("the suit has a card left")
+      said = message_after(shown, :file(column))
+      if card != due {
+        place = if shown.stock.has(due) { ", and it's still in the stock" } else { "" }
+        expect said
+          == "{counted_name(due, shown)} has to be filed before {counted_name(card, shown)}{place}."
+      } else if shown.filed.size < 39 {
+        expect said == "Filed {counted_name(card, shown)}."
+      }
+    }
+  }
+}
+
+test "at every cutoff, a card that doesn't fit is named by today's year, and so is the other" {
+  for shot in each(Tour.all).shots() {
+    shown = shot.state.game
+    for from in 0..4 {
+      to = (from + 1) % 4
+      card = shown.columns[from].last() else continue
+      below = shown.columns[to].last() else continue
+      if goes_on(card, below, shown.cutoff) { continue }
+      expect message_after(shown, :shift(Shift { from, count: 1, to }))
+        .starts_with("{counted_name(card, shown)} can't go on {counted_name(below, shown)}.")
+    }
+  }
+}
+
+test "a later draw counts its runs by the cutoff just before it" {
+  start = position("91 71 | 93 73 | 76 96 | 58 68", stock: "01 03 06 08", cutoff: 2070)
+  expect message_after(start, :draw)
+    == "2070–2089 rolled over to 2170–2189. 2 runs broke. 1 pair fell into order."
 }

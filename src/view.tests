@@ -114,7 +114,7 @@ test "r retries the deal and n starts another, and u brings back the game that w
 }
 
 test "n gives a different deal each time, whose number is shown and is kept by r" {
-  var state = App.new(1), numbers = Set.of([1])
+  var state = App.new(999_999), numbers = Set.of([999_999])
   for _ in 0..5 {
     screen = press(edit state, "n").text()
     number = state.number
@@ -147,6 +147,20 @@ test "even a column of the whole deck shows its uncovered end, and scrolls to it
   expect top.contains("♠ 2101") and top.contains("↓ more") and not top.contains("♦ 2098")
   expect screen_after(start, up.repeat(50) + down.repeat(23)) == bottom
   expect screen_after(start, "{up.repeat(50)}1").contains("♦ 2098")
+}
+
+test "whatever the player does brings the uncovered ends back into view" {
+  years = cards.deck().map(card => "{card.digits}")
+  var state = playing(position("{years[..30].join(" ")} |||", stock: years[30..34].join(" ")))
+  expect press(edit state, up.repeat(5)).text().contains("\n  ↓ more")
+  expect not press(edit state, each("1", "d", "h", "u", "r", "n")).text().contains("\n  ↓ more")
+  expect state.scroll == 0
+}
+
+test "after the window grows, the first press of ↓ scrolls" {
+  var state = playing(position("{cards.deck().map(card => "{card.digits}").join(" ")} |||"))
+  _ = press(edit state, up.repeat(50))
+  expect press(edit state, down, size: (80, 30)).text().contains("↑1 ")
 }
 
 test "a window that's too small says so, and takes no moves that couldn't be seen" {
