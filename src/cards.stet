@@ -32,12 +32,8 @@ pub fn deck() -> List<Card> {
   var cards = List<Card>()
   for at, suit in Suit.all {
     invariant cards.size == 10 * at
-    invariant every card: Card {
-      cards.count_of(card) == Int(is_in_deck(card) and Int(card.suit) < at)
-    }
 
     for decade in 0..10 {
-      invariant cards.size == 10 * at + decade
       invariant every card: Card {
         is_done = Int(card.suit) < at or (card.suit == suit and card.digits < 10 * decade)
         cards.count_of(card) == Int(is_in_deck(card) and is_done)

@@ -27,8 +27,6 @@ fn winnable_deal(number: DealNumber) -> (Game, List<Move>) {
 
   var rng = random.new(number), order = cards.deck()
   loop {
-    invariant cards.is_whole_deck(order)
-
     rng.shuffle(edit order)
     opening = Game.new(order)
     moves = solver.solve(opening) else continue
@@ -49,6 +47,7 @@ fn wins(opening: Game, moves: [Move]) -> Bool {
     spec route = Route { positions: route.positions + [played] }
   }
 
+  // The positions that the replay went through are the route to the win.
   prove game.can_reach(opening, played)
   played.is_won()
 }

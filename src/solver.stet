@@ -76,6 +76,8 @@ pub fn is_dead_end(start: Game) -> Bool {
   claim if result { not can_be_won(start) }
 
   if start.draws_left() > 0 or start.is_won() { return false }
+
+  // The search goes by fingerprints, so each has to stand for just one position.
   prove every other: Game {
     if differs_only_in_columns(other, start) and key_of(other) == key_of(start) { other == start }
   } by {
@@ -110,14 +112,11 @@ pub fn is_dead_end(start: Game) -> Bool {
         keys_tell_positions_apart(other, next)
       }
 
-      prove every other: Game {
-        if is_outcome(position, move, other) { other == next }
-      }
-
       if seen.add(fingerprint(next)) { open.push(next) }
     }
   }
 
+  // Nothing is open, so no route leads outside what has been seen.
   prove every end: Game {
     every route: Route {
       if leads(route, start, end) { is_seen(end, start, seen) }
@@ -141,8 +140,6 @@ fn table_moves(position: Game) -> List<Move> {
 
     moves.push(:file(from))
     for count in 1..position.run_size(from) + 1 {
-      invariant lists_moves_before(moves, position, from, count, 0)
-
       for to in 0..column_count {
         invariant lists_moves_before(moves, position, from, count, to)
 

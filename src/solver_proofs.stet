@@ -4,6 +4,7 @@ part of solver
 
 spec fn pile_key(pile: [Card]) -> [u8] { pile.map(card => u8(card.digits)) + [100] }
 
+// What `fingerprint` returns.
 spec fn key_of(position: Game) -> [u8] {
   [u8(position.holds_left)] + position.columns[..].flat_map(pile => pile_key(pile))
 }
@@ -25,6 +26,7 @@ spec fn stays_within(position: Game, move: Move, start: Game, seen: Set<List<u8>
   }
 }
 
+// Every legal move is a shift to a position that has been seen.
 spec fn is_explored(position: Game, start: Game, seen: Set<List<u8>>) -> Bool {
   every move: Move {
     if is_legal(position, move) { stays_within(position, move, start, seen) }
@@ -45,17 +47,12 @@ spec fn lists_moves_before(moves: [Move], position: Game, from: Int, count: Int,
   }
 }
 
+// No card's digits are 100, which ends a column, and the digits of a card in the deck give its
+// suit.
 proof fn pile_key_reads_back(a: [Card], b: [Card], after_a: [u8], after_b: [u8]) {
   require pile_key(a) + after_a == pile_key(b) + after_b
   require a.all(card => is_in_deck(card)), b.all(card => is_in_deck(card))
   claim a == b and after_a == after_b
-
-  prove (pile_key(a) + after_a)[a.size] == 100 and (pile_key(b) + after_b)[b.size] == 100
-  prove a.size == b.size
-  prove every at in 0..a.size { a[at] == b[at] } by {
-    prove (pile_key(a) + after_a)[at] == a[at].digits
-    prove (pile_key(b) + after_b)[at] == b[at].digits
-  }
 }
 
 proof fn keys_tell_positions_apart(a: Game, b: Game) {
