@@ -4,7 +4,13 @@ import ./cards { Card, Cutoff }
 import ./game { Game, Move, Refusal }
 import ./solver
 
+spec fn says_stuck(line: [u8]) -> Bool { line.starts_with("Stuck") }
+spec fn says_won(line: [u8]) -> Bool { line.starts_with("The whole deck is filed") }
+
 pub fn message(state: App) -> Text {
+  claim if says_stuck(result) { not game.can_be_won(state.game) }
+  claim says_won(result) == cards.is_whole_deck(state.game.filed)
+
   position = state.game
   if position.is_won() { return victory(position) }
   if state.hand is some(hand) {
@@ -31,11 +37,15 @@ pub fn message(state: App) -> Text {
 fn name(card: Card, cutoff: Cutoff) -> Text { "{card.suit.symbol} {card.year(cutoff)}" }
 
 fn victory(position: Game) -> Text {
+  claim says_won(result) and not says_stuck(result)
+
   spare = position.holds_left.with_noun("hold", "holds")
   "The whole deck is filed, in {position.cutoff}, with {spare} to spare. Press n to deal again."
 }
 
 fn explain(position: Game, move: Move, reason: Refusal) -> Text {
+  claim not says_won(result) and not says_stuck(result)
+
   match reason {
     :no_card => "That column is empty."
     :same_column => "The cards are there already."
@@ -69,6 +79,8 @@ fn due_before(position: Game, card: Card) -> Card {
 }
 
 fn rollover_report(position: Game, from: Cutoff) -> Text {
+  claim not says_won(result) and not says_stuck(result)
+
   var broken = 0, joined = 0
   for pile in position.columns {
     // The last card has only just been dealt, so it wasn't in a run before.

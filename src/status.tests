@@ -114,7 +114,7 @@ test "at every cutoff, a card that doesn't fit is named by today's year, and so 
 }
 
 test "a later draw counts its runs by the cutoff just before it" {
-  start = position("91 71 | 93 73 | 76 96 | 58 68", stock: "01 03 06 08", cutoff: 2070)
+  start = position("91 71 | 63 83 | 76 96 | 58 68", stock: "01 03 06 08", cutoff: 2070)
   expect message_after(start, :draw)
     == "2070–2089 rolled over to 2170–2189. 2 runs broke. 1 pair fell into order."
 }
