@@ -33,6 +33,8 @@ SPEC.md is a short brief, so these were decided here. The owner may want them ot
 - A refused move puts the lifted cards back, and says why.
 - The cards that the last draw rolled over have their century highlighted until the next action.
 - "Stuck" is shown only when the stock is empty and no shifting of cards would let another be filed.
-  With over 2,000 positions to try, it isn't shown.
+  With over 2,000 positions to try, it isn't shown. Nor is it while cards are lifted, or in place of
+  the reason for a refusal.
+- Lifting, a move, undo or a fresh start scrolls long columns back to their uncovered ends.
 - A window that's too small takes no moves until it's enlarged.
 - It exits with 0 after q, 130 after Ctrl-C, 1 without a terminal, and 2 for a bad deal number.

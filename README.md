@@ -40,19 +40,39 @@ File all 40 cards. There are four suits, each with a card for every decade.
 | ?, q | Show the rules, or quit |
 
 ## What's proved
-- A card's year is the one year that ends in its two digits and falls in the hundred years from the
-  cutoff. A card that rolls over jumps exactly a century, past every card that doesn't.
-- A move is accepted exactly when the rules above allow it, by those years, and does just what they
-  say. Whatever is lifted is in order right now.
-- A rollover never moves a card: after a draw, each column is as it was, with one card added.
-- No move loses or doubles a card, and a game counts as won only when all of its cards are filed.
-- Each draw costs either 20 years or one of the three holds.
-- A refused move leaves the game as it was. Any other is remembered, and undo restores the position
-  that was remembered last.
+- **Years.** A card's year is the one year that ends in its two digits and falls in the hundred years
+  from the cutoff. No two cards share a year. A card that rolls over jumps exactly a century, past
+  every card that doesn't.
+- **Moves.** A move is accepted exactly when the rules above allow it, by those years, and does just
+  what they say. If it's refused, the reason that's picked is a true one.
+- **Lifting.** Whatever is lifted is in order right now. Lifting takes the whole run, which can be
+  cut down a card at a time, and placing moves as many of those cards as fit. Filing takes the lifted
+  column's last card, or else the leftmost that can be filed.
+- **Draws.** A rollover never moves a card: after a draw, each column is as it was, with one card
+  added. Each draw costs either 20 years or one of the three holds.
+- **The deck.** Each of the 40 cards is always in just one place, and there's no other card. The game
+  is won, and the status line says so, exactly when all 40 are filed.
+- **Undo.** Apart from undo, a retry and a new deal, the game changes only by a legal move. Each move,
+  retry and new deal is remembered, and only undo takes anything off that list. It restores the
+  position and the deal that were remembered last. A refused move changes neither the game nor the
+  list.
+- **Stuck.** The status line never says "Stuck" in a game that legal moves could still win. The search
+  behind it finds a dead end only if the stock is empty and no moves would let another card be filed.
+- **Marks.** The code that picks the cards for ▸, for ↻ and for a highlighted century picks the ones
+  that are due, that the next draw would roll over, and that the reported draw did roll over.
+
+The proofs stop at the player's actions and at the status line's verdicts. They don't cover the
+keyboard or the drawing, and they don't rule out a panic or a search that never ends.
 
 **Checked at every deal:** that it can be won. A solver finds a win, which is replayed under the
-real rules before you see the cards. The solver can see the stock, so you may need undo to match it.
+real rules before you see the cards. It's proved that no deal skips this check, and that passing it
+means that legal moves can file the deck. That the solver finds such a shuffle for each number is only
+tested, on some numbers. The solver can see the stock, so you may need undo to match it.
 
-**Only tested:** that the deck has the right 40 cards, which move each key makes, all that the screen
-shows (including the year printed on each card), retry and new deals, the notice that you're stuck,
-and restoring the terminal.
+**Only tested:**
+- Which action each key takes, and that the rules page and a small window take no moves.
+- All that the screen shows. After each key of several games, which reach every cutoff, the years,
+  boxes, marks and highlights in the columns and the sidebar are compared with a slow model. So are
+  the cards that the status line names. Its other wording, and scrolling, are tested on examples.
+- That "Stuck" does appear at a dead end of up to 2,000 positions.
+- The deal number on the command line, the exit codes, and restoring the terminal.

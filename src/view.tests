@@ -149,7 +149,7 @@ test "even a column of the whole deck shows its uncovered end, and scrolls to it
   expect screen_after(start, "{up.repeat(50)}1").contains("♦ 2098")
 }
 
-test "whatever the player does brings the uncovered ends back into view" {
+test "a lift, a move, undo or a fresh start brings the uncovered ends back into view" {
   years = cards.deck().map(card => "{card.digits}")
   var state = playing(position("{years[..30].join(" ")} |||", stock: years[30..34].join(" ")))
   expect press(edit state, up.repeat(5)).text().contains("\n  ↓ more")
