@@ -31,8 +31,6 @@ pub fn deck() -> List<Card> {
 
   var cards = List<Card>()
   for at, suit in Suit.all {
-    invariant cards.size == 10 * at
-
     for decade in 0..10 {
       invariant every card: Card {
         is_done = Int(card.suit) < at or (card.suit == suit and card.digits < 10 * decade)

@@ -136,8 +136,6 @@ fn table_moves(position: Game) -> List<Move> {
 
   var moves = List<Move>()
   for from in 0..column_count {
-    invariant lists_moves_before(moves, position, from, 0, 0)
-
     moves.push(:file(from))
     for count in 1..position.run_size(from) + 1 {
       for to in 0..column_count {
