@@ -44,7 +44,8 @@ File all 40 cards. There are four suits, each with a card for every decade.
   from the cutoff. No two cards share a year. A card that rolls over jumps exactly a century, past
   every card that doesn't.
 - **Moves.** A move is accepted exactly when the rules above allow it, by those years, and does just
-  what they say. If it's refused, the reason that's picked is a true one.
+  what they say. If it's refused, the reason that's passed to the status line is true of the game as
+  it stands. Putting that reason into words is only tested.
 - **Lifting.** Whatever is lifted is in order right now. Lifting takes the whole run, which can be
   cut down a card at a time, and placing moves as many of those cards as fit. Filing takes the lifted
   column's last card, or else the leftmost that can be filed.

@@ -43,6 +43,12 @@ pub type App {
   // A rollover is reported only from the cutoff that the last draw left behind.
   claim if @notice is :drew(from) { from + 20 == @game.cutoff }
 
+  // A refusal is true of the game as it stands, so it can't outlast the position that it was about.
+  claim is_true_refusal(self)
+
+  // The card that's reported as filed is the one that was filed last.
+  claim if @notice is :filed(card) { @game.filed.last() == card }
+
   // Short of undo or a fresh start, the game changes only by a legal move, which can be undone.
   claim every method except [undo, start] {
     costs_nothing(old self, self)

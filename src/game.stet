@@ -143,6 +143,7 @@ fn Game.shift_refusal(self, shift: Shift) -> Refusal? {
 pub fn Game.play(edit self, move: Move) {
   claim succeeds == is_legal(old self, move)
   claim if fails { self == old self } else { is_outcome(old self, move, self) }
+  claim if fails Refusal(reason) { is_true_reason(self, move, reason) }
 
   // No card is lost or doubled, and the calendar never runs backward.
   claim every card: Card { copies(self, card) == copies(old self, card) }

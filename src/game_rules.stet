@@ -49,7 +49,7 @@ pub spec fn is_legal(game: Game, move: Move) -> Bool {
 }
 
 // What the player is told about a refused move is so.
-spec fn is_true_reason(game: Game, move: Move, reason: Refusal) -> Bool {
+pub spec fn is_true_reason(game: Game, move: Move, reason: Refusal) -> Bool {
   match reason {
     :no_card => match move {
       :shift(shift) => not 1 <= shift.count <= game.columns[shift.from].size

@@ -38,6 +38,12 @@ test "f and u say so when there's nothing for them to do" {
   expect message(state) == "There's nothing to undo."
 }
 
+test "lifting from an empty column says that it's empty" {
+  var state = playing(position("51 |||"))
+  state.choose(each(1..4))
+  expect message(state) == "That column is empty."
+}
+
 test "a draw reports the runs that it broke and made" {
   start = position("81 61 | 66 86 | 73 | 68 88", stock: "51 56 63 58 01 03 06 08")
   expect message_after(start, :draw)
