@@ -49,6 +49,11 @@ test "a bad deal number exits with 2, and no game starts" {
   expect Stdout.out.is_empty()
 }
 
+test "an empty argument is a bad deal number, and doesn't start a random deal" {
+  Env.arguments = [""]
+  expect main() == 2 and Stdout.out.is_empty()
+}
+
 test "the first and the last deal numbers are played" {
   run_as_written()
   number = each("1", "999999")
