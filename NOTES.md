@@ -13,6 +13,16 @@ SPEC.md is a short brief, so these were decided here. The owner may want them ot
   rollovers would hardly ever break a run.
 - **What does it mean to hold the calendar back?** A hold is a draw that leaves the cutoff where it
   is. It never winds the cutoff backward. There are three to a deal.
+- **Should q ask first, or the game be saved?** Here it does neither. It lies next to 1 and 2, and
+  it's the one slip that undo can't take back. The deal's number goes with the screen, so a random
+  deal can't be tried again unless the player noted it.
+- **Should every dead end be announced?** Here the search gives up beyond 2,000 positions, to keep
+  each key quick, and the player gets the usual hint in a game that's lost. That's rare, but real
+  games get there. A higher limit would make it rarer. To see one, play these keys in deal 19635,
+  where v is ↓: `34 13 14 13 h 13 23 d 14 23 4v2 24 h 42 4v3 34 2v1 12 h 24 2vv4 4v2 24 4vvv2 24 d
+  41 13 d 32 d 24 21 24`.
+- **Do the suits need colors of their own on a terminal that has only 16?** Here they're chosen from
+  a palette of 256. With 16, ♠ and ♣ are two shades of cyan, so the symbol has to tell them apart.
 
 ## Rules that must always hold
 1. The year on a card is the one that the cutoff gives it now, and it's the year that every move is
