@@ -37,7 +37,9 @@ File all 40 cards. There are four suits, each with a card for every decade.
 | f | File the lifted column's last card, or else the leftmost card that can be filed |
 | d, h | Draw, or hold and draw |
 | u, r, n | Undo, retry this deal, or start a new one |
-| ?, q | Show the rules, or quit |
+| ? | Show the rules |
+| q | Quit. If the game is unfinished and has something to undo, it asks: y quits, and any other key plays on |
+| Ctrl-C | Quit without asking |
 
 ## What's proved
 - **Years.** A card's year is the one year that ends in its two digits and falls in the hundred years

@@ -32,6 +32,8 @@ pub type App {
   pub readonly hand: Hand? = none,
   pub readonly notice: Notice = :quiet,
   pub readonly shows_help: Bool = false,
+  // This isn't a Notice, since the notice has to come back if the player plays on.
+  pub readonly asks_to_quit: Bool = false,
   // How many rows the player has scrolled up, in columns that are too long for the window.
   pub readonly scroll: Size = 0,
   // The state is copied at every key, so the snapshots are shared between the copies.
@@ -133,6 +135,22 @@ pub fn App.scroll_by(edit self, rows: Int, limit: Size) {
 }
 
 pub fn App.toggle_help(edit self) { @shows_help = not @shows_help }
+
+// Returns whether to quit at once. If that would throw away a game in progress, it asks instead.
+pub fn App.quit_or_ask(edit self) -> Bool {
+  claim result == (cards.is_whole_deck(@game.filed) or @history.is_empty())
+  claim self == App { ..old self, asks_to_quit: not result }
+
+  @asks_to_quit = not @game.is_won() and not @history.is_empty()
+  not @asks_to_quit
+}
+
+// Withdraws the question.
+pub fn App.play_on(edit self) {
+  claim self == App { ..old self, asks_to_quit: false }
+
+  @asks_to_quit = false
+}
 
 // Files from the lifted column, or else from the first column that has a card to file.
 pub fn App.file(edit self) {

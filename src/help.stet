@@ -1,4 +1,5 @@
-// The rules and the keys. They have to fit the smallest window that the game accepts.
+// The rules and the keys. They have to fit the smallest window that the game accepts, and leave a
+// row for the question that q asks.
 
 pub const page = """
   HOW TO PLAY

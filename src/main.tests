@@ -16,18 +16,19 @@ fn deal_on_screen() -> Text {
   rest[..rest.skip(0, ascii_set("0123456789"))]
 }
 
-test "q quits, and the terminal is put back" {
+test "q and then y quits, and the terminal is put back" {
   // If the q were lost, the program would rightly keep running.
   run_as_written()
   Stdin.after(1s, "d")
   Stdin.after(2s, "q")
+  Stdin.after(3s, "y")
   expect main() == 0 and Terminal.mode is :normal
   expect Stdout.out.contains("The Wrong Century Patience")
 }
 
-test "Ctrl-C isn't a success" {
+test "Ctrl-C never asks, and isn't a success, even during the question" {
   run_as_written()
-  Stdin.after(1s, "\x03")
+  Stdin.after(1s, "{each("", "d", "dq")}\x03")
   expect main() == 130 and Terminal.mode is :normal
 }
 

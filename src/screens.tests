@@ -16,10 +16,14 @@ pub const down = "\x1b[B"
 // Tall enough for a column of the whole deck.
 pub const tall_window = (80, 47)
 
-pub fn press(edit state: App, keys: Str, size: (Int, Int) = (80, 24)) -> Frame {
-  var session = ui.Session.new(size)
+pub fn press_in(edit session: ui.Session, edit state: App, keys: Str) -> Frame {
   session.send_keys(keys)
   session.render((edit provider) => with ui.View = edit provider { view.show(edit state) })
+}
+
+pub fn press(edit state: App, keys: Str, size: (Int, Int) = (80, 24)) -> Frame {
+  var session = ui.Session.new(size)
+  press_in(edit session, edit state, keys)
 }
 
 // The keys for a move, which lift the whole run and then put back what's to stay.

@@ -21,6 +21,8 @@ const key_hints = [
   ("q", "quit"),
 ]
 
+const quit_question = "Quit this game? Press y to quit, or any other key to play on."
+
 const width = board.width + sidebar.width
 
 // The title takes two rows, and the status and the keys one each.
@@ -31,11 +33,9 @@ const least_height = sidebar.height + rows_around_board
 pub fn show(edit state: App) {
   ui.with_size((columns, rows) => {
     if columns < width or rows < least_height {
-      ui.text(
-        "The game needs a window of {width} by {least_height}. Enlarge it, or press q to quit."
-      )
+      small_window(state)
     } else if state.shows_help {
-      ui.text(help.page)
+      rules_page(state)
       if ui.is_pressed(:char('?')) or ui.is_pressed(:escape) { state.toggle_help() }
     } else {
       card_table(state)
@@ -44,7 +44,24 @@ pub fn show(edit state: App) {
     }
   })
 
-  if ui.is_pressed(:char('q')) { ui.quit() }
+  if state.asks_to_quit {
+    answer_keys(edit state)
+  } else if ui.is_pressed(:char('q')) {
+    if state.quit_or_ask() { ui.quit() }
+  }
+}
+
+// This wraps, so that a narrow window shows as much of it as fits.
+fn question() { ui.text(quit_question, style: Style { bold: true }) }
+
+fn small_window(state: App) {
+  if state.asks_to_quit { return question() }
+  ui.text("The game needs a window of {width} by {least_height}. Enlarge it, or press q to quit.")
+}
+
+fn rules_page(state: App) {
+  ui.text(help.page)
+  if state.asks_to_quit { question() }
 }
 
 fn card_table(state: App) {
@@ -69,6 +86,7 @@ fn title_bar(state: App) {
 }
 
 fn status_line(state: App) {
+  if state.asks_to_quit { return question() }
   color: tui.Color = if state.game.is_won() {
     :green
   } else if state.notice.is_refusal() {
@@ -86,6 +104,20 @@ fn key_line() {
       ui.label(key, style: Style { bold: true })
       ui.label(" {action}  ", style: Style { dim: true })
     }
+  })
+}
+
+// Takes each key before any other handler, so the one that withdraws the question does no more.
+fn answer_keys(edit state: App) {
+  ui.intercept_keys(event => {
+    match event {
+      :key(:char('c'), :ctrl) => return false  // `ui.run` ends at Ctrl-C only if nothing takes it.
+      :key(:char('y' | 'Y'), :plain) => ui.quit()
+      :key(_, _) => state.play_on()
+      else => return false
+    }
+
+    true
   })
 }
 

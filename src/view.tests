@@ -2,7 +2,7 @@
 import ./app { playing }
 import ./cards
 import ./game { position }
-import ./screens { Screen, Tour, counted_year, down, keys_for, press, tall_window, up }
+import ./screens { Screen, Tour, counted_year, down, keys_for, press, press_in, tall_window, up }
 import ./solver
 
 fn after(start: game.Game, keys: Str) -> game.Game {
@@ -47,7 +47,7 @@ fn act(edit state: App, key: Str) {
 test "each key does its own action and no other, with or without cards lifted" {
   for at, shot in each(Tour.all).shots() {
     if at % 7 != 0 { continue }
-    for key in play_key_names[..] + ["0", "5", "x", " "] {
+    for key in play_key_names[..] + ["0", "5", "x", "y", "Y", " "] {
       var pressed = copy shot.state, expected = copy shot.state
       _ = press(edit pressed, key, tall_window)
       act(edit expected, key)
@@ -188,8 +188,110 @@ test "only q gets past the rules page or a window that's too small" {
   }
 
   var session = ui.Session.new(size)
-  session.send_keys("q")
-  _ = session.render((edit provider) => with ui.View = edit provider { show(edit state) })
+  _ = press_in(edit session, edit state, "qy")
+  expect session.has_quit()
+}
+
+const asked = "Quit this game? Press y to quit, or any other key to play on."
+
+fn quits(start: App, keys: Str, size: (Int, Int) = (80, 24)) -> Bool {
+  var session = ui.Session.new(size), state = copy start
+  _ = press_in(edit session, edit state, keys)
+  session.has_quit()
+}
+
+test "q quits at once if there's nothing to undo, or the game is won" {
+  expect quits(App.new(1), each("q", "duq", "1q", "12q", "?q"))
+  expect quits(playing(position("61 |||")), "fq")
+}
+
+test "otherwise q asks, and y or Y quits" {
+  keys = each("f", "12", "r", "n", "f?", "ffu", "ffn")
+  start = playing(position("81 61 |||"))
+  expect not quits(start, "{keys}q") and quits(start, "{keys}q{each("y", "Y")}")
+}
+
+test "the key that withdraws the question doesn't make its move, and y alone does nothing" {
+  var session = ui.Session.new((80, 24)), state = App.new(1)
+  expect press_in(edit session, edit state, "dq").text().lines()[22] == asked
+  screen = press_in(edit session, edit state, "d").text()
+  expect state.game.cutoff == 1970 and screen.contains("DRAWS  6")
+  expect screen.lines()[22] == "1950–1969 rolled over to 2050–2069. 1 run broke."
+  expect press_in(edit session, edit state, "qqy").text() == screen and not session.has_quit()
+  _ = press_in(edit session, edit state, "qy")
+  expect session.has_quit()
+}
+
+test "Esc withdraws the question, and leaves the cards lifted" {
+  var state = App.new(1)
+  expect press(edit state, "d3q\x1b").text().contains("\n1 card lifted.")
+  faces = faces_on_screen(press(edit state, "4").text(), 3)
+  expect faces.last_items(2).join(" ") == "♠ 2061 ♠ 2031"
+}
+
+// Each ASCII key but Ctrl-C, and then the arrows, é, F1, Delete, Shift-Tab and Ctrl-Up.
+fn keyboard() -> List<Text> {
+  ascii = List.filled_by(128, code => "{Char(u8(code))}").filter(key => key != "\x03")
+  ascii + [up, down, "\x1b[C", "\x1b[D", "é", "\x1bOP", "\x1b[3~", "\x1b[Z", "\x1b[1;5A"]
+}
+
+// A game with a rollover, lifted cards, a refusal, a scrolled column or the rules on the screen.
+fn each_game_in_progress() -> App {
+  years = cards.deck().map(card => "{card.digits}")
+  var state = playing(position("{years[..30].join(" ")} |||", stock: years[30..34].join(" ")))
+  _ = press(edit state, each("d", "d1", "dd", "d{up.repeat(5)}", "d1?"))
+  state
+}
+
+test "no single key but Ctrl-C ends a game in progress" {
+  start = each_game_in_progress()
+  size = each((79, 22), (70, 10))
+  for key in keyboard() { expect not quits(start, key, size) }
+}
+
+test "after q, any key but y leaves the game and the screen just as they were" {
+  before = each_game_in_progress()
+  var session = ui.Session.new(each((79, 22), (70, 10))), state = copy before
+  screen = Screen.of(press_in(edit session, edit state, ""))
+  for key in keyboard().filter(name => name != "y" and name != "Y") {
+    expect press_in(edit session, edit state, "q").text().contains(asked)
+    expect Screen.of(press_in(edit session, edit state, key)) == screen
+    expect state == before and not session.has_quit()
+  }
+}
+
+test "a pasted y isn't an answer" {
+  var session = ui.Session.new((80, 24)), state = App.new(1)
+  expect press_in(edit session, edit state, "dq\x1b[200~y\x1b[201~").text().contains(asked)
+  expect not session.has_quit()
+}
+
+test "the question takes the place of the status line's message, and of nothing else" {
+  var state = App.new(1)
+  before = Screen.of(press(edit state, each("d", "d3", "d12")))
+  asking = Screen.of(press(edit state, "q"))
+  expect asking.text(0, 22, 80).trim_end() == asked and asking.rows[22][0].style.color == :usual
+  expect asking.rows[..22] == before.rows[..22] and asking.rows[23] == before.rows[23]
+}
+
+test "the question fits below the rules, which are still open after Esc" {
+  var state = App.new(1)
+  rules = press(edit state, "d?", size: (79, 22)).text()
+  expect press(edit state, "q", size: (79, 22)).text().trim_end() == "{help.page}\n{asked}"
+  expect press(edit state, "\x1b", size: (79, 22)).text() == rules
+}
+
+test "resizing leaves the question standing, and a small window shows as much of it as fits" {
+  var session = ui.Session.new((80, 24)), state = App.new(1)
+  _ = press_in(edit session, edit state, each("dq", "d?q"))
+  for size in [(70, 10), (61, 1), (20, 4), (200, 60), (79, 22)] {
+    session.resize(size)
+    expect press_in(edit session, edit state, "").text().replace("\n", " ").contains(asked)
+  }
+
+  session.resize((20, 1))
+  expect press_in(edit session, edit state, "").text().starts_with("Quit this game?")
+  _ = press_in(edit session, edit state, "y")
   expect session.has_quit()
 }
 
