@@ -16,7 +16,8 @@ the newest, right where they lie.
     tmp/main        # a random deal
     tmp/main 1      # deal 1, which is the same every time; they go up to 999999
 
-It needs a terminal of at least 79 by 22.
+It needs a terminal of at least 79 by 22. When you leave, it prints a line such as "That was deal
+19635.", so that you can try a random deal again. Nothing is saved.
 
 ## Playing
 File all 40 cards. There are four suits, each with a card for every decade.

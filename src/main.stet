@@ -23,7 +23,8 @@ const time_to_stop = 5s
 // The game is played by single keys, so Esc and a quick second key are two keys, and not Alt.
 const screen_options = ui.Options { uses_mouse: false, uses_alt: false }
 
-// Takes over the terminal, runs the view until it ends, and then puts the terminal back.
+// Takes over the terminal, runs the view until it ends, and then puts the terminal back. The deal's
+// number goes with the screen, so it's printed for a player who wants to try that deal again.
 fn run_on_screen(edit app: App) -> ui.Ending {
   (ending, received) = terminal.full_screen(time_to_stop, screen => with ScreenIo = screen.io() {
     ui.run(edit app, screen_options, (edit draft, edit provider) => with ui.View = edit provider {
@@ -31,8 +32,11 @@ fn run_on_screen(edit app: App) -> ui.Ending {
     })
   })
 
-  // If a signal stopped the program, it exits by that signal once main has returned.
-  if received is some(signal) { Signals.exit_with_signal(signal) }
+  match received {
+    some(signal) => Signals.exit_with_signal(signal)  // This happens once main has returned.
+    none => Console.print("That was deal {app.number}.")
+  }
+
   ending
 }
 

@@ -2,6 +2,7 @@
 import sockets { FakeSignals }
 import system { FakeEnv, FakeLog, FakeStdin, FakeStdout }
 import unix { FakeTerminal }
+import extra/tui
 
 with Env = FakeEnv.new(),
   Log = FakeLog.new(),
@@ -16,6 +17,21 @@ fn deal_on_screen() -> Text {
   rest[..rest.skip(0, ascii_set("0123456789"))]
 }
 
+// What was drawn on the game's screen, and what was printed once the shell's was back.
+fn drawn_and_printed() -> (Text, Text) {
+  output = Stdout.out.utf8_lossy()
+  (drawn, some(printed)) = output.cut_text("\x1b[?1049l") else panic("the screen wasn't restored")
+  (drawn, printed)
+}
+
+fn parting_line() -> Text { drawn_and_printed().1 }
+
+fn last_screen() -> tui.Frame {
+  var pane = tui.Pane.new(80, 24, 0)
+  _ = pane.push(drawn_and_printed().0.bytes)
+  pane.frame(0)
+}
+
 test "q and then y quits, and the terminal is put back" {
   // If the q were lost, the program would rightly keep running.
   run_as_written()
@@ -28,8 +44,51 @@ test "q and then y quits, and the terminal is put back" {
 
 test "Ctrl-C never asks, and isn't a success, even during the question" {
   run_as_written()
+  Env.arguments = ["1"]
   Stdin.after(1s, "{each("", "d", "dq")}\x03")
   expect main() == 130 and Terminal.mode is :normal
+  expect parting_line() == "That was deal 1.\n"
+}
+
+test "with nothing to undo, q quits at once and names the deal" {
+  run_as_written()
+  Env.arguments = ["1"]
+  Stdin.after(1s, each("q", "duq"))
+  expect main() == 0 and parting_line() == "That was deal 1.\n"
+}
+
+test "after a new deal, the parting line names the one that the title bar last showed" {
+  run_as_written()
+  Env.arguments = ["1"]
+  (key, code) = each(("y", 0), ("\x03", 130))
+  Stdin.after(1s, "dnq")
+  Stdin.after(2s, key)
+  expect main() == code
+  screen = last_screen().text()
+  number = screen.lines()[0].cut_text("Deal ").1 else panic("no deal is shown")
+  expect screen.contains("Quit this game?") and number != "1"
+  expect parting_line() == "That was deal {number}.\n"
+}
+
+test "after a new deal is undone, the parting line names the first" {
+  run_as_written()
+  Env.arguments = ["1"]
+  Stdin.after(1s, "dnuqy")
+  expect main() == 0 and parting_line() == "That was deal 1.\n"
+}
+
+test "q asks in a window that has shrunk over the rules, and Ctrl-C then names the deal" {
+  run_as_written()
+  Env.arguments = ["1"]
+  (Terminal.columns, Terminal.rows) = (79, 22)
+  Stdin.after(1s, "d?q\x1b")
+  Terminal.after(2s, 70, 10)
+  Signals.after(2s, :winch)
+  Stdin.after(3s, "q")
+  Stdin.after(4s, "\x03")
+  expect main() == 130 and parting_line() == "That was deal 1.\n"
+  expect last_screen().text().trim_end()
+    == "Quit this game? Press y to quit, or any other key to play on."
 }
 
 test "the terminal is put back after SIGTERM" {
@@ -37,6 +96,7 @@ test "the terminal is put back after SIGTERM" {
   Signals.after(1s, :term)
   _ = main()
   expect Terminal.mode is :normal and Signals.exit_signal == :term
+  expect parting_line() == ""
 }
 
 test "it says so if there's no terminal" {

@@ -46,6 +46,7 @@ fn main() {
   terminal.add(winning_keys.replace("v", "\x1b[B").bytes)
   wait_for(terminal, edit screen, "The whole deck is filed, in 2030")
   terminal.add("q".bytes)
+  wait_for(terminal, edit screen, "That was deal 1.")
 
   // Read to the end, since it can't end while the terminal's buffer is full.
   while tasks.limit_waits(10s, () => terminal.next()) is not none {}
