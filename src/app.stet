@@ -4,6 +4,7 @@ part app_rules
 import ./cards { Card, Cutoff }
 import ./deals { DealNumber }
 import ./game { Column, Game, Move, Refusal, Shift, column_count, follows, is_legal, is_outcome }
+import ./solver
 
 // The cards that the player has lifted. They stay in their column until they're placed.
 pub data Hand { column: Column, count: Size }
@@ -29,6 +30,8 @@ data Snapshot { number: DealNumber, game: Game }
 pub type App {
   pub readonly number: DealNumber,
   pub readonly game: Game,
+  // The view runs several times for each key, which is too often to search for a dead end.
+  pub readonly is_stuck: Bool,
   pub readonly hand: Hand? = none,
   pub readonly notice: Notice = :quiet,
   pub readonly shows_help: Bool = false,
@@ -39,6 +42,9 @@ pub type App {
   // The state is copied at every key, so the snapshots are shared between the copies.
   history: List<Frozen<Snapshot>> = [],
 }
+  // The search's verdict can't outlast the position that it was about.
+  claim @is_stuck == solver.is_dead_end(@game)
+
   // Whatever is lifted is in order right now.
   claim if @hand is some(hand) { 1 <= hand.count <= @game.run_size(hand.column) }
 
@@ -64,7 +70,8 @@ pub fn App.new(number: DealNumber) -> App {
   claim result.number == number and result.game == deals.deal(number)
   claim result.hand is none and result.history.is_empty()
 
-  App { number, game: deals.deal(number) }
+  opening = deals.deal(number)
+  App { number, game: opening, is_stuck: solver.is_dead_end(opening) }
 }
 
 // Lifts this column's run, or places the lifted cards on it.
@@ -188,6 +195,7 @@ pub fn App.play(edit self, move: Move) {
     :hold => :held
   }
 
+  @is_stuck = solver.is_dead_end(@game)
   @history.push(Frozen.of(before))
 }
 
@@ -198,6 +206,7 @@ pub fn App.start(edit self, number: DealNumber) {
 
   @history.push(Frozen.of(Snapshot { number: @number, game: @game }))
   (@number, @game, @hand, @notice) = (number, deals.deal(number), none, :dealt)
+  @is_stuck = solver.is_dead_end(@game)
   @scroll = 0
 }
 
@@ -217,6 +226,7 @@ pub fn App.undo(edit self) {
   }
 
   (@number, @game, @notice) = (before.number, before.game, :undone)
+  @is_stuck = solver.is_dead_end(@game)
 }
 
 // Whether the last key changed this card's century.

@@ -1,4 +1,6 @@
-pub fn playing(position: Game) -> App { App { number: 1, game: position } }
+pub fn playing(position: Game) -> App {
+  App { number: 1, game: position, is_stuck: solver.is_dead_end(position) }
+}
 
 test "undo takes back each move in turn, with its cutoff and its hold" (moves: List<Move>) {
   var state = App.new(1), earlier = List<Game>()

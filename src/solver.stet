@@ -10,7 +10,7 @@ import ./game {
 const positions_between_draws = 120
 const lines_kept_at_a_draw = 6
 
-// This search runs after every key, so it has to be short.
+// This search runs after every move, so it has to be short.
 const dead_end_positions = 2000
 
 // A position, and the moves that led to it.

@@ -2,7 +2,6 @@
 import ./app { App }
 import ./cards { Card, Cutoff }
 import ./game { Game, Move, Refusal }
-import ./solver
 
 spec fn says_stuck(line: [u8]) -> Bool { line.starts_with("Stuck") }
 spec fn says_won(line: [u8]) -> Bool { line.starts_with("The whole deck is filed") }
@@ -17,7 +16,7 @@ pub fn message(state: App) -> Text {
     return "{hand.count.with_noun("card", "cards")} lifted. Place with 1-4, or file with f. ↑↓ more or fewer, Esc back."
   }
 
-  if not state.notice.is_refusal() and solver.is_dead_end(position) {
+  if not state.notice.is_refusal() and state.is_stuck {
     return "Stuck: no more cards can be filed. Press u to undo, or r to retry the deal."
   }
 

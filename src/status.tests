@@ -69,6 +69,17 @@ test "a player who's stuck is told so" {
   expect message_after(start, :hold).starts_with("Stuck")
 }
 
+test "Stuck goes with undo or a fresh start, and comes back if the fresh start is undone" {
+  var state = playing(position("51 | 53 | 56 | 58", stock: "63 66 68 61"))
+  state.play(:hold)
+  state.start(1)
+  expect message(state).starts_with("Deal 1, from the start.")
+  state.undo()
+  expect message(state).starts_with("Stuck")
+  state.undo()
+  expect message(state) == "Undone."
+}
+
 test "a player who can draw, or dig out a card, isn't told that they're stuck" {
   can_dig = position("51 | 53 | 56 | 58", stock: "63 73 68 61")
   expect message_after(can_dig, :hold).starts_with("You hold")
