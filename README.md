@@ -30,6 +30,9 @@ File all 40 cards. There are four suits, each with a card for every decade.
   cards marked ↻ jump a century. There are seven draws.
 - **Hold.** Up to three of those draws can leave the cutoff where it is.
 
+Once the stock is empty, the status line says "Stuck" if no shifting of cards would let another be
+filed. It looks through up to 20,000 positions, and says nothing of a dead end that has more.
+
 | Key | What it does |
 |-|-|
 | 1 to 4 | Lift a column's run, and then place as much of it as fits |
@@ -78,5 +81,5 @@ tested, on some numbers. The solver can see the stock, so you may need undo to m
 - All that the screen shows. After each key of several games, which reach every cutoff, the years,
   boxes, marks and highlights in the columns and the sidebar are compared with a slow model. So are
   the cards that the status line names. Its other wording, and scrolling, are tested on examples.
-- That "Stuck" does appear at a dead end of up to 2,000 positions.
+- That "Stuck" does appear at a dead end of up to 20,000 positions.
 - The deal number on the command line, the exit codes, and restoring the terminal.

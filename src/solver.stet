@@ -11,7 +11,7 @@ const positions_between_draws = 120
 const lines_kept_at_a_draw = 6
 
 // This search runs after every move, so it has to be short.
-const dead_end_positions = 2000
+const dead_end_positions = 20_000
 
 // A position, and the moves that led to it.
 type Line { game: Game, moves: List<Move>, clutter: Int }

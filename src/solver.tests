@@ -64,16 +64,27 @@ test "a dead end is noticed exactly when a slow model finds one" {
   for seed in 0..400 {
     start = endgame(seed)
     size = dead_end_size(start)
-    expect is_dead_end(start) == (size is some(positions) and positions <= 2000)
+    expect is_dead_end(start) == (size is some(positions) and positions <= 20_000)
     if size is none { ways_out += 1 } else { dead_ends += 1 }
   }
 
   expect dead_ends >= 50 and ways_out >= 50
 }
 
-test "the search gives up only beyond 2,000 positions" {
-  under = position("51 53 56 58 63 66 68 73 11 01 91 81 71 61 |||")
-  expect dead_end_size(under) == 1951 and is_dead_end(under)
-  over = position("51 53 56 58 63 66 68 13 03 93 83 73 | 01 91 81 71 61 ||")
-  expect dead_end_size(over) == 2025 and not is_dead_end(over)
+test "a dead end of thousands of positions is noticed" {
+  one_suit_moves = position("51 53 56 58 63 66 68 73 11 01 91 81 71 61 |||")
+  expect dead_end_size(one_suit_moves) == 1951 and is_dead_end(one_suit_moves)
+  two_suits_move = position("51 53 56 58 63 66 68 13 03 93 83 73 | 01 91 81 71 61 ||")
+  expect dead_end_size(two_suits_move) == 2025 and is_dead_end(two_suits_move)
+}
+
+test "the search gives up only beyond 20,000 positions" {
+  at_limit =
+    position("03 23 38 98 56 08 21 51 78 53 28 73 11 | 31 16 46 | 81 06 96 | 71 36 01 76 61 86 91")
+  expect dead_end_size(at_limit) == 20_000 and is_dead_end(at_limit)
+  over = position(
+    "83 23 66 58 03 96 38 | 08 78 28 41 88 91 11 | 71 21 68 01 61 81 18"
+      + " | 56 36 06 51 93 43 13 33 46 98 76 86 48"
+  )
+  expect dead_end_size(over) == 20_001 and not is_dead_end(over)
 }

@@ -295,6 +295,16 @@ test "resizing leaves the question standing, and a small window shows as much of
   expect session.has_quit()
 }
 
+test "a real game's dead end of 3,089 positions is announced, before and after the question" {
+  keys = "34 13 14 13 h 13 23 d 14 23 4v2 24 h 42 4v3 34 2v1 12 h 24 2vv4 4v2 24 4vvv2 24"
+    + " d 41 13 d 32 d 24 21 24"
+  stuck = "Stuck: no more cards can be filed. Press u to undo, or r to retry the deal."
+  var state = App.new(19635)
+  expect press(edit state, keys.replace("v", down)).text().lines()[22] == stuck
+  expect press(edit state, "q").text().lines()[22] == asked
+  expect press(edit state, "u").text().lines()[22] == stuck
+}
+
 test "a win is stamped with the year" {
   expect screen_after(position("61 |||", cutoff: 2030), "f").contains("RECORDS OFFICE  ·  2030")
   expect not screen_after(position("81 61 |||"), "f").contains("RECORDS OFFICE")
