@@ -1,4 +1,5 @@
 // Draws the columns. A run is drawn as one box, so an edge appears where a rollover breaks it.
+import colors { ColorSupport }
 import extra/tui { Color, Frame, Style }
 import ./app { App }
 import ./cards { Card, Suit }
@@ -7,11 +8,19 @@ import ./game { Column, Game, column_count }
 const column_width = 12
 pub const width = column_count * column_width
 
-pub table suit_color(suit: Suit) -> Color {
-  :spades   => :numbered(33)
-  :hearts   => :numbered(197)
-  :clubs    => :numbered(35)
-  :diamonds => :numbered(172)
+// Plain blue is too dark to read on black.
+const bright_blue: Color = :numbered(12)
+
+// A terminal with 16 colors has rows of its own, since its nearest to both ♠ and ♣ would be a cyan.
+pub table suit_color(suit: Suit, palette: ColorSupport) -> Color {
+  :spades   | :ansi16 => bright_blue
+  :hearts   | :ansi16 => :red
+  :clubs    | :ansi16 => :green
+  :diamonds | :ansi16 => :yellow
+  :spades   | _       => :numbered(33)
+  :hearts   | _       => :numbered(197)
+  :clubs    | _       => :numbered(35)
+  :diamonds | _       => :numbered(172)
 }
 
 // A column takes a row for each card, one for its heading and two for the foot of its last card.
@@ -22,13 +31,13 @@ pub fn scroll_limit(position: Game, rows: Size) -> Size {
   position.columns.map(pile => overflow(pile, rows)).max() else panic("there are columns")
 }
 
-pub fn draw(edit frame: Frame, state: App) {
+pub fn draw(edit frame: Frame, state: App, palette: ColorSupport) {
   if state.game.is_won() { return draw_stamp(edit frame, state.game) }
   for column in 0..column_count {
     // A long column loses its buried end, since the uncovered one is where the play is.
     too_long_by = overflow(state.game.columns[column], frame.rows)
     hidden = max(too_long_by - state.scroll, 0)
-    draw_column(edit frame, state, column, top: 1 - hidden)
+    draw_column(edit frame, state, column, palette, top: 1 - hidden)
     draw_heading(edit frame, state, column, hidden)
     if hidden < too_long_by {
       frame.put(column * column_width, frame.rows - 1, "  ↓ more   ", Style {})
@@ -67,7 +76,7 @@ fn draw_heading(edit frame: Frame, state: App, column: Column, hidden: Size) {
   }
 }
 
-fn draw_column(edit frame: Frame, state: App, column: Column, top: Int) {
+fn draw_column(edit frame: Frame, state: App, column: Column, palette: ColorSupport, top: Int) {
   left = column * column_width
   pile = state.game.columns[column]
   top_card = pile.last() else {
@@ -82,12 +91,12 @@ fn draw_column(edit frame: Frame, state: App, column: Column, top: Int) {
   for at, card in pile {
     is_lifted = at >= pile.size - lifted
     continues_run = at > 0 and card.fits_on(pile[at - 1], state.game.cutoff)
-    style = Style { color: suit_color(card.suit), reverse: is_lifted }
+    style = Style { color: suit_color(card.suit, palette), reverse: is_lifted }
     frame.put(left, top + at, if continues_run { "│         │" } else { "╭─      ──╮" }, style)
     draw_face(edit frame, left + 1, top + at, state, card, style)
   }
 
-  style = Style { color: suit_color(top_card.suit), reverse: lifted > 0 }
+  style = Style { color: suit_color(top_card.suit, palette), reverse: lifted > 0 }
   can_file = state.game.refusal(:file(column)) is none
   frame.put(left, top + pile.size, if can_file { "│  file!  │" } else { "│         │" }, style)
   frame.put(left, top + pile.size + 1, "╰─────────╯", style)

@@ -108,11 +108,11 @@ test "a long column shows the rows that it's scrolled to, and counts the cards a
 }
 
 test "a card is in the color of its suit, and each suit has its own" {
-  expect Set.of(Suit.all.map(suit => suit_color(suit))).size == 4
+  expect Set.of(Suit.all.map(suit => suit_color(suit, :ansi256))).size == 4
   for_each_column((shot, column) => {
     for at, card in shot.state.game.columns[column] {
       symbol = shot.screen.rows[first_card_row + at][12 * column + 2]
-      expect symbol.style.color == suit_color(card.suit)
+      expect symbol.style.color == suit_color(card.suit, :ansi256)
     }
   })
 }

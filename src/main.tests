@@ -3,6 +3,8 @@ import sockets { FakeSignals }
 import system { FakeEnv, FakeLog, FakeStdin, FakeStdout }
 import unix { FakeTerminal }
 import extra/tui
+import ./cards { Suit }
+import ./screens { Screen }
 
 with Env = FakeEnv.new(),
   Log = FakeLog.new(),
@@ -138,4 +140,40 @@ test "Esc and a quick second key are two keys" {
   Stdin.after(1s, "\x1bq")
   Stdin.after(2s, "\x03")
   expect main() == 0
+}
+
+// Draws once in deal 1, and checks the colors that reach the terminal. These are for ♠, ♥, ♣ and ♦.
+fn expect_suit_colors(expected: [tui.Color; 4]) {
+  Env.arguments = ["1"]
+  Stdin.after(1s, "d")
+  Stdin.after(2s, "\x03")
+  expect main() == 130
+  screen = Screen.of(last_screen())
+  var shown = deals.deal(1)
+  shown.play(:draw)
+  for column, pile in shown.columns {
+    for at, card in pile {
+      face = screen.cells(12 * column + 2, 3 + at, 6)
+      expect face.all(cell => cell.style.color == expected[Int(card.suit)])
+    }
+  }
+
+  for at, suit in Suit.all {
+    file = screen.cells(48, 15 + at, 31).filter(cell => cell.char is not ' ' | '▸')
+    expect "{file[0].char}" == suit.symbol and file.all(cell => cell.style.color == expected[at])
+  }
+}
+
+test "with 16 colors, the suits are bright blue, red, green and yellow" {
+  run_as_written()
+  Env.vars["TERM"] = each("xterm", "linux")
+  expect_suit_colors([:numbered(12), :red, :green, :yellow])
+}
+
+test "with more colors, the suits have their hues from the palette of 256" {
+  run_as_written()
+  Env.vars["TERM"] = "xterm"
+  (name, value) = each(("TERM", "xterm-256color"), ("COLORTERM", "truecolor"))
+  Env.vars[name] = value
+  expect_suit_colors([:numbered(33), :numbered(197), :numbered(35), :numbered(172)])
 }

@@ -18,7 +18,9 @@ pub const tall_window = (80, 47)
 
 pub fn press_in(edit session: ui.Session, edit state: App, keys: Str) -> Frame {
   session.send_keys(keys)
-  session.render((edit provider) => with ui.View = edit provider { view.show(edit state) })
+  session.render((edit provider) => with ui.View = edit provider {
+    view.show(edit state, :ansi256)
+  })
 }
 
 pub fn press(edit state: App, keys: Str, size: (Int, Int) = (80, 24)) -> Frame {

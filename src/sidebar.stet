@@ -1,4 +1,5 @@
 // Draws the calendar, and the cards of each suit in the order in which they'd be filed today.
+import colors { ColorSupport }
 import extra/tui { Frame, Style }
 import ./board { suit_color }
 import ./cards { Card, Suit, deck_size }
@@ -16,10 +17,10 @@ const large_digits = [
   "┗━┛╺┻╸┗━╸╺━┛  ╹╺━┛┗━┛  ╹┗━┛╺━┛",
 ]
 
-pub fn draw(edit frame: Frame, position: Game) {
+pub fn draw(edit frame: Frame, position: Game, palette: ColorSupport) {
   draw_cutoff(edit frame, position.cutoff)
   draw_stock(edit frame, 5, position)
-  draw_files(edit frame, 11, position)
+  draw_files(edit frame, 11, position, palette)
 }
 
 fn draw_cutoff(edit frame: Frame, cutoff: Int) {
@@ -56,7 +57,7 @@ fn draw_stock(edit frame: Frame, top: Int, position: Game) {
   frame.append("{first}–{last} become {first + 100}–{last + 100}", Style {})
 }
 
-fn draw_files(edit frame: Frame, top: Int, position: Game) {
+fn draw_files(edit frame: Frame, top: Int, position: Game, palette: ColorSupport) {
   frame.put(0, top, "FILED  ", faint)
   frame.append("{position.filed.size} of {deck_size}", Style {})
   frame.put(2, top + 1, "{position.cutoff} early", faint)
@@ -64,19 +65,19 @@ fn draw_files(edit frame: Frame, top: Int, position: Game) {
 
   timeline = cards.deck().sorted_by(card => card.year(position.cutoff))
   for suit in Suit.all {
-    frame.put(0, top + 2 + Int(suit), suit.symbol, Style { color: suit_color(suit) })
+    frame.put(0, top + 2 + Int(suit), suit.symbol, Style { color: suit_color(suit, palette) })
     for card in timeline.filter(each_card => each_card.suit == suit) {
-      append_slot(edit frame, position, card)
+      append_slot(edit frame, position, card, palette)
     }
   }
 
   frame.put(0, top + 6, " ▸due   ·· filed   dim in stock", faint)
 }
 
-fn append_slot(edit frame: Frame, position: Game, card: Card) {
+fn append_slot(edit frame: Frame, position: Game, card: Card, palette: ColorSupport) {
   if position.filed.has(card) { return frame.append(" ··", faint) }
   frame.append(if position.is_due(card) { "▸" } else { " " }, strong)
   is_in_stock = position.stock.has(card)
-  style = Style { color: suit_color(card.suit), bold: not is_in_stock, dim: is_in_stock }
+  style = Style { color: suit_color(card.suit, palette), bold: not is_in_stock, dim: is_in_stock }
   frame.append(card.digits.zero_pad(2), style)
 }

@@ -1,4 +1,5 @@
 // The layout of the screen, and what each key does.
+import colors { ColorSupport }
 import extra/term_ui as ui
 import extra/tui { Style }
 import ./app { App }
@@ -30,7 +31,7 @@ const rows_around_board = 4
 const least_height = sidebar.height + rows_around_board
 
 // This runs again after every key, so it changes the state only inside a handler.
-pub fn show(edit state: App) {
+pub fn show(edit state: App, palette: ColorSupport) {
   ui.with_size((columns, rows) => {
     if columns < width or rows < least_height {
       small_window(state)
@@ -38,7 +39,7 @@ pub fn show(edit state: App) {
       rules_page(state)
       if ui.is_pressed(:char('?')) or ui.is_pressed(:escape) { state.toggle_help() }
     } else {
-      card_table(state)
+      card_table(state, palette)
       play_keys(edit state)
       arrow_keys(edit state, board_rows: rows - rows_around_board)
     }
@@ -64,12 +65,14 @@ fn rules_page(state: App) {
   if state.asks_to_quit { question() }
 }
 
-fn card_table(state: App) {
+fn card_table(state: App, palette: ColorSupport) {
   ui.column(width: :fixed(width), height: :fill, () => {
     title_bar(state)
     ui.row(height: :fill, () => {
-      ui.canvas(width: :fixed(board.width), (edit frame) => board.draw(edit frame, state))
-      ui.canvas(width: :fixed(sidebar.width), (edit frame) => sidebar.draw(edit frame, state.game))
+      ui.canvas(width: :fixed(board.width), (edit frame) => board.draw(edit frame, state, palette))
+      ui.canvas(width: :fixed(sidebar.width), (edit frame) => {
+        sidebar.draw(edit frame, state.game, palette)
+      })
     })
 
     status_line(state)
