@@ -10,6 +10,11 @@ pub fn message(state: App) -> Text {
   claim if says_stuck(result) { not game.can_be_won(state.game) }
   claim says_won(result) == cards.is_whole_deck(state.game.filed)
 
+  // Only lifted cards or a refusal keep the search's verdict from the player.
+  claim if state.is_stuck and state.hand is none and not says_won(result) {
+    says_stuck(result) or state.notice is :refused(_, _) | :nothing_to_file | :nothing_to_undo
+  }
+
   position = state.game
   if position.is_won() { return victory(position) }
   if state.hand is some(hand) {
