@@ -31,7 +31,8 @@ None.
 - q quits at once if the game is won or there's nothing to undo. Otherwise it asks first: on the
   status line, below the rules, or in place of the notice that the window is too small.
 - y or Y answers the question by quitting. Any other key but Ctrl-C, even q or Ctrl-Z, withdraws it
-  and does nothing else. Resizing leaves it standing, and so does a paste, which isn't a key.
+  and does nothing else. Resizing leaves it standing, and so does a paste, or a key that the
+  terminal library doesn't know, such as the keypad's 5 without Num Lock.
 - Ctrl-C never asks.
 - After quitting or Ctrl-C, a line such as "That was deal 19635." on standard output names the deal
   that was on the table. Nothing is printed after a signal.

@@ -65,6 +65,10 @@ filed. It looks through up to 20,000 positions, and says nothing of a dead end t
   list.
 - **Stuck.** The status line never says "Stuck" in a game that legal moves could still win. The search
   behind it finds a dead end only if the stock is empty and no moves would let another card be filed.
+  Its verdict is always about the position on the table, and a dead end that it finds becomes the
+  status line's message, unless cards are lifted or there's a refusal to explain.
+- **Quitting.** A request to quit is granted at once exactly when the game is won or has nothing to
+  undo. Raising the question and withdrawing it change nothing else. Which keys do so is only tested.
 - **Marks.** The code that picks the cards for ▸, for ↻ and for a highlighted century picks the ones
   that are due, that the next draw would roll over, and that the reported draw did roll over.
 
@@ -78,8 +82,12 @@ tested, on some numbers. The solver can see the stock, so you may need undo to m
 
 **Only tested:**
 - Which action each key takes, and that the rules page and a small window take no moves.
+- That no single key but Ctrl-C ends a game in progress, and that any key but y, Y and Ctrl-C just
+  withdraws the question. Both are tried with every ASCII key, the arrows and a few others.
 - All that the screen shows. After each key of several games, which reach every cutoff, the years,
   boxes, marks and highlights in the columns and the sidebar are compared with a slow model. So are
   the cards that the status line names. Its other wording, and scrolling, are tested on examples.
-- That "Stuck" does appear at a dead end of up to 20,000 positions.
-- The deal number on the command line, the exit codes, and restoring the terminal.
+- That the search does find each dead end of up to 20,000 positions.
+- The suits' colors, on terminals with 16 colors and with more.
+- The deal number on the command line and in the parting line, the exit codes, and restoring the
+  terminal.
