@@ -15,7 +15,13 @@ None.
 8. No single key but Ctrl-C ends an unfinished game that has something to undo, and playing on after
    the question costs me nothing.
 9. I'm never told "Stuck" in a game that I can still win, and I am told at every dead end of up to
-   20,000 positions, unless lifted cards, a refusal or the question has the status line.
+   20,000 positions, unless lifted cards, a refusal, t's answer or the question has the status line.
+10. Once I've been given a tip, pressing Enter and t in turn always wins the game, by legal moves, and
+    never passes through a position twice.
+11. In an unfinished game, t always gives a tip or the way back. The way back always ends at a position
+    that has a tip, and never undoes a retry or a new deal.
+12. Asking changes no card, cutoff or hold, and nothing that undo would bring back.
+13. Once a position has had a tip, it has one whenever I come back to it, until I quit.
 
 ## Other rules that a player would notice
 - A card goes on a later one only if their suits match.
@@ -42,6 +48,18 @@ None.
   filed. With over 20,000 positions to try, it isn't announced.
 - With 16 colors, ♠ is blue, ♥ red, ♣ green and ♦ yellow. With more, they're hues from the palette
   of 256.
-- Lifting, a move, undo or a fresh start scrolls long columns back to their uncovered ends.
+- Lifting, a move, undo, a fresh start or t scrolls long columns back to their uncovered ends.
+- For tips and their count, a position is the columns, the stock, the cutoff and the holds. The order
+  in which cards were filed doesn't matter.
+- A position's tip never changes. The same deal and keys always give the same answers, whatever was
+  asked in other deals.
+- t puts any lifted cards back, and names no card in the stock. In a won game it does nothing.
+- t's answer takes the place of the status line's message, even "Stuck". Scrolling, resizing, the
+  rules page and the quit question leave it standing. Esc, lifting, any move (even a refused one), u,
+  r and n withdraw it. With no answer standing, Enter does nothing.
+- If a win that t finds while looking back passes through a later position, that one has a tip too.
+  So the way back ends there, or t gives a tip after all if it's the position on the table.
+- Keys that are pressed while t is looking, even Ctrl-C, wait until it has answered.
+- The rules page and a small window ignore both t and Enter.
 - A window that's too small takes no moves until it's enlarged.
 - It exits with 0 after quitting, 130 after Ctrl-C, 1 without a terminal, and 2 for a bad deal number.
