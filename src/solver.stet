@@ -13,6 +13,9 @@ const lines_kept_at_a_draw = 6
 // This search runs after every move, so it has to be short.
 const dead_end_positions = 20_000
 
+// The way back may try this many for each move that it looks through, in a fifth of a second.
+const tip_positions = 20_000
+
 // A position, and the moves that led to it.
 type Line { game: Game, moves: List<Move>, clutter: Int }
 
@@ -62,6 +65,41 @@ fn explore(take starts: List<Line>) -> List<Line> {
 }
 
 fn is_tidier(a: Line, b: Line) -> Bool { a.clutter < b.clutter }
+
+// Looks harder than `solve`, and finds a win wherever that does, as at every deal's opening.
+pub fn find_win(start: Game) -> List<Move>? { solve(start) else search(start, tip_positions) }
+
+// The positions of a search that have the same number of draws left.
+type Stage { open: Heap<Line> = Heap(), seen: Set<List<u8>> = Set() }
+
+// Gives up only after trying every move in `limit` different positions, or in all that there are.
+fn search(start: Game, limit: Size) -> List<Move>? {
+  var stages = List.filled(start.draws_left() + 1, Stage {}), tried = 0
+  stages[start.draws_left()].add(start, () => [])
+  while tried < limit and stages.any(stage => not stage.open.is_empty()) {
+    // The stages take turns. A draw adds clutter, so with one heap it would always be put off.
+    for turn in reverse 0..stages.size {
+      line = stages[turn].open.pop(is_tidier) else continue
+      if line.game.is_won() { return line.moves }
+      tried += 1
+      draws = [Move.draw, :hold].filter(move => line.game.refusal(move) is none)
+      for move in table_moves(line.game) + draws {
+        next = after(line.game, move)
+        stage = next.draws_left()
+        stages[stage].add(next, () => line.moves + [move])
+      }
+    }
+  }
+
+  none
+}
+
+// Most positions have been seen before, so the moves are only listed for a new one.
+fn Stage.add(edit self, take position: Game, moves: fn() -> List<Move>) {
+  if @seen.add(fingerprint(position)) {
+    @open.push(Line { clutter: clutter(position), game: position, moves: moves() }, is_tidier)
+  }
+}
 
 // Whether the stock is empty, and no way of shifting the cards would let another be filed. If there
 // are too many ways to try, this gives the player the benefit of the doubt.

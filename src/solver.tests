@@ -1,4 +1,5 @@
 import random
+import ./deals
 import ./game { position }
 
 test "it digs out a buried card" {
@@ -87,4 +88,83 @@ test "the search gives up only beyond 20,000 positions" {
       + " | 56 36 06 51 93 43 13 33 46 98 76 86 48"
   )
   expect dead_end_size(over) == 20_001 and not is_dead_end(over)
+}
+
+// A slow model of the search for a win, which tries every move in every position until one is won.
+fn has_a_win(start: Game) -> Bool {
+  var moves: List<Move> = [:draw, :hold]
+  for from in 0..4 {
+    for count in 1..=10 {
+      for to in 0..4 { moves.push(:shift(Shift { from, count, to })) }
+    }
+  }
+
+  // These come last so that they're followed first, or it would take too long to win.
+  for from in 0..4 { moves.push(:file(from)) }
+
+  var open: List<Game> = [start], seen = Set<([List<Card>; 4], Int, Int)>()
+  while open.pop() is some(current) {
+    if current.filed.size == 40 { return true }
+    for move in moves {
+      if current.refusal(move) is not none { continue }
+      var next = copy current
+      next.play(move)
+      if seen.add((next.columns, next.stock.size, next.cutoff)) { open.push(next) }
+    }
+  }
+
+  false
+}
+
+fn files_the_deck(start: Game, moves: [Move]) -> Bool {
+  var played = copy start
+  for move in moves { played.play(move) }
+  played.filed.size == 40
+}
+
+// Some of the deck, with up to two draws to come.
+fn late_game(seed: Int) -> Game {
+  var rng = random.new(seed), order = cards.deck(), piles = List.filled(4, Text())
+  rng.shuffle(edit order)
+  for card in order[..12 + rng.below(12)] { piles[rng.below(4)] += " {card.digits}" }
+  draws = rng.below(3)
+  stock = order.last_items(4 * draws).map(card => "{card.digits}").join(" ")
+  position(piles.join("|"), stock: stock, cutoff: 2030 + 20 * (rng.below(4) - draws))
+}
+
+test "late in a game, the search finds a win exactly when a slow model does" {
+  set_time_limit(120s)
+  var won = 0, lost = 0
+  for seed in 0..300 {
+    start = late_game(seed)
+    if has_a_win(start) {
+      expect search(start, 20_000) is some(moves) and files_the_deck(start, moves)
+      won += 1
+    } else {
+      expect find_win(start) is none
+      lost += 1
+    }
+  }
+
+  expect won >= 40 and lost >= 40
+}
+
+test "no win is found where a slow model finds none, though there are draws left" {
+  var lost = deals.deal(20)
+  for move in [Move.hold, :hold, :hold, :shift(Shift { from: 0, count: 1, to: 2 })] {
+    lost.play(move)
+  }
+
+  expect not has_a_win(lost) and find_win(lost) is none
+}
+
+test "a win is found even if it takes nearly 20,000 positions" {
+  set_time_limit(120s)
+  start = position(
+    "18 23 13 36 83 43 06 11 | 63 46 41 21 88 76 26 51 33 | 93 38 56 78 68 | 48 01 53 28",
+    stock: "96 81 31 61 03 86 58 66 98 91 08 16",
+    cutoff: 2030,
+  )
+  expect solve(start) is none and search(start, 19_500) is none
+  expect find_win(start) is some(moves) and files_the_deck(start, moves)
 }
