@@ -61,6 +61,18 @@ pub fn Game.new(order: [Card]) -> Game {
   }
 }
 
+// All that matters of a game. The filed cards are the rest of the deck, in whatever order.
+pub data Layout {
+  columns: [List<Card>; column_count],
+  stock: List<Card>,
+  cutoff: Cutoff,
+  holds_left: Size,
+}
+
+pub fn Game.layout(self) -> Layout {
+  Layout { columns: @columns, stock: @stock, cutoff: @cutoff, holds_left: @holds_left }
+}
+
 pub fn Game.is_won(self) -> Bool {
   claim result == is_whole_deck(@filed)
 

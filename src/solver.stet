@@ -25,7 +25,7 @@ fn Line.then(self, move: Move) -> Line? {
   Line { clutter: clutter(next), game: next, moves: @moves + [move] }
 }
 
-fn after(position: Game, legal_move: Move) -> Game {
+pub fn after(position: Game, legal_move: Move) -> Game {
   claim is_outcome(position, legal_move, result)
 
   var next = copy position

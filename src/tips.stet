@@ -1,0 +1,43 @@
+// The wins that have been found in one deal. Tips are read from these, since a fresh search after
+// each move could miss the win, or lead back to where the player has just been.
+import ./game { Game, Layout, Move }
+import ./solver
+
+data Step { move: Move, moves_to_win: Int }
+
+pub type Book {
+  steps: Map<Layout, Step> = Map(),
+  // Asking again in a lost game would otherwise repeat every search on the way back.
+  given_up: Set<Game> = Set(),
+}
+
+pub fn Book.new() -> Book { Book {} }
+
+pub fn Book.tip(self, position: Game) -> Move? { @steps.get(position.layout())?.move }
+
+// Looks for a win, unless one is known already. Returns whether this position now has a tip.
+pub fn Book.study(edit self, position: Game) -> Bool {
+  if @tip(position) is none and not @given_up.has(position) {
+    if solver.find_win(position) is some(moves) {
+      @learn(position, moves)
+    } else {
+      @given_up.add(position)
+    }
+  }
+
+  @tip(position) is not none
+}
+
+// Replays a win under the real rules, and then records it from its end. A position that has a tip
+// keeps it, so tips can't lead in a circle.
+fn Book.learn(edit self, start: Game, moves: [Move]) {
+  var route: List<Game> = [start]
+  for at, move in moves { route.push(solver.after(route[at], move)) }
+  if not route[moves.size].is_won() { panic("the solver's moves don't win") }
+
+  var moves_to_win = 0
+  for at, move in reverse moves {
+    step = Step { move, moves_to_win: moves_to_win + 1 }
+    moves_to_win = @steps.get_or_insert(route[at].layout(), step).moves_to_win
+  }
+}
