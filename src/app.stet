@@ -5,6 +5,7 @@ import ./cards { Card, Cutoff }
 import ./deals { DealNumber }
 import ./game { Column, Game, Move, Refusal, Shift, column_count, follows, is_legal, is_outcome }
 import ./solver
+import ./tips { Book }
 
 // The cards that the player has lifted. They stay in their column until they're placed.
 pub data Hand { column: Column, count: Size }
@@ -20,6 +21,7 @@ pub type Notice =
   | undone
   | nothing_to_undo
   | dealt
+  | tip(Move)
 
 pub fn Notice.is_refusal(self) -> Bool {
   self is :refused(_, _) | :nothing_to_file | :nothing_to_undo
@@ -41,6 +43,8 @@ pub type App {
   pub readonly scroll: Size = 0,
   // The state is copied at every key, so the snapshots are shared between the copies.
   history: List<Frozen<Snapshot>> = [],
+  // These are shared too. Each deal has its own, so a random one can't change another's tips.
+  books: Map<DealNumber, Frozen<Book>> = Map(),
 }
   // The search's verdict can't outlast the position that it was about.
   claim @is_stuck == solver.is_dead_end(@game)
@@ -227,6 +231,21 @@ pub fn App.undo(edit self) {
 
   (@number, @game, @notice) = (before.number, before.game, :undone)
   @is_stuck = solver.is_dead_end(@game)
+}
+
+// Looks for a win, and gives its first move as a tip.
+pub fn App.ask(edit self) {
+  if @game.is_won() { return }
+  var book = copy @books.get(@number)?.value else Book.new()
+  _ = book.study(@game)
+  (@hand, @scroll) = (none, 0)
+  @notice = if book.tip(@game) is some(move) { :tip(move) } else { :quiet }
+  @books[@number] = Frozen.of(book)
+}
+
+// Does what the answer that's standing offers, if there is one.
+pub fn App.accept(edit self) {
+  if @notice is :tip(move) { @play(move) }
 }
 
 // Whether the last key changed this card's century.

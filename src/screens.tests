@@ -12,6 +12,7 @@ import ./view
 
 pub const up = "\x1b[A"
 pub const down = "\x1b[B"
+pub const enter = "\r"
 
 // Tall enough for a column of the whole deck.
 pub const tall_window = (80, 47)

@@ -35,10 +35,21 @@ pub fn message(state: App) -> Text {
     :undone => "Undone."
     :nothing_to_undo => "There's nothing to undo."
     :dealt => "Deal {state.number}, from the start. Press u to go back to the game you left."
+    :tip(move) => "Tip: {describe(position, move)}. Press Enter to play it."
   }
 }
 
 fn name(card: Card, cutoff: Cutoff) -> Text { "{card.suit.symbol} {card.year(cutoff)}" }
+
+fn describe(position: Game, move: Move) -> Text {
+  match move {
+    :shift(shift) => "move {shift.count.with_noun("card", "cards")} from column {shift.from + 1} to column {shift.to + 1}"
+    :file(column) =>
+      "file {name(uncovered(position, column), position.cutoff)} from column {column + 1}"
+    :draw => "draw"
+    :hold => "hold"
+  }
+}
 
 fn victory(position: Game) -> Text {
   claim says_won(result) and not says_stuck(result)

@@ -132,6 +132,8 @@ fn play_keys(edit state: App) {
   if ui.is_pressed(:char('f')) { state.file() }
   if ui.is_pressed(:char('d')) { state.play(:draw) }
   if ui.is_pressed(:char('h')) { state.play(:hold) }
+  if ui.is_pressed(:char('t')) { state.ask() }
+  if ui.is_pressed(:enter) { state.accept() }
   if ui.is_pressed(:char('u')) { state.undo() }
   if ui.is_pressed(:char('r')) { state.start(state.number) }
   if ui.is_pressed(:char('n')) { state.start(deals.random_number()) }

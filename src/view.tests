@@ -2,7 +2,9 @@
 import ./app { playing }
 import ./cards
 import ./game { position }
-import ./screens { Screen, Tour, counted_year, down, keys_for, press, press_in, tall_window, up }
+import ./screens {
+  Screen, Tour, counted_year, down, enter, keys_for, press, press_in, tall_window, up,
+}
 import ./solver
 
 fn after(start: game.Game, keys: Str) -> game.Game {
@@ -23,7 +25,7 @@ test "two keys move as much of a run as fits" {
   expect after(start, each("14", "11", "3")) == start
 }
 
-const play_key_names = ["1", "2", "3", "4", "f", "d", "h", "u", "r", "\x1b", up, down]
+const play_key_names = ["1", "2", "3", "4", "f", "d", "h", "u", "r", "t", enter, "\x1b", up, down]
 
 // What README.md's table says that a key does. The actions themselves have claims.
 fn act(edit state: App, key: Str) {
@@ -37,6 +39,8 @@ fn act(edit state: App, key: Str) {
     "h" => state.play(:hold)
     "u" => state.undo()
     "r" => state.start(state.number)
+    "t" => state.ask()
+    "\r" => state.accept()
     "\x1b" => state.put_back()
     "\x1b[A" => state.lift_more()
     "\x1b[B" => state.lift_fewer()
@@ -149,11 +153,13 @@ test "even a column of the whole deck shows its uncovered end, and scrolls to it
   expect screen_after(start, "{up.repeat(50)}1").contains("♦ 2098")
 }
 
-test "a lift, a move, undo or a fresh start brings the uncovered ends back into view" {
+test "a lift, a move, undo, a fresh start or t brings the uncovered ends back into view" {
   years = cards.deck().map(card => "{card.digits}")
   var state = playing(position("{years[..30].join(" ")} |||", stock: years[30..34].join(" ")))
   expect press(edit state, up.repeat(5)).text().contains("\n  ↓ more")
-  expect not press(edit state, each("1", "d", "h", "u", "r", "n")).text().contains("\n  ↓ more")
+  expect not press(edit state, each("1", "d", "h", "u", "r", "n", "t"))
+    .text()
+    .contains("\n  ↓ more")
   expect state.scroll == 0
 }
 
@@ -371,4 +377,91 @@ test "whatever keys are pressed, each card shows its year and no message is cut"
     expect_true_faces(screen, state.game)
     expect not screen.contains("…")
   }
+}
+
+fn status_after(edit state: App, keys: Str) -> Text { press(edit state, keys).text().lines()[22] }
+
+// In deal 20 after three holds, where the other two legal moves lose.
+const only_good_move = "Tip: move 1 card from column 2 to column 4. Press Enter to play it."
+
+// Reads a tip as a player would, and returns the move that it names.
+fn move_in(tip: Str, shown: game.Game) -> game.Move {
+  var named = Map<Text, game.Move>.of_pairs([("draw", :draw), ("hold", :hold)])
+  for from, pile in shown.columns {
+    card = pile.last() else continue
+    year = counted_year(card, shown.cutoff)
+    named["file {card.suit.symbol} {year} from column {from + 1}"] = :file(from)
+    for count in 1..=pile.size {
+      amount = if count == 1 { "1 card" } else { "{count} cards" }
+      for to in 0..4 {
+        named["move {amount} from column {from + 1} to column {to + 1}"] =
+          :shift(game.Shift { from, count, to })
+      }
+    }
+  }
+
+  words = tip.strip_prefix("Tip: ")?.strip_suffix(". Press Enter to play it.") else panic("no tip")
+  named.get(words) else panic("no such move")
+}
+
+test "t and Enter in turn win a deal, by the moves that the tips name" {
+  var state = App.new(each(1, 19635, 999_999)), seen = Set<([List<cards.Card>; 4], Int)>()
+  while state.game.filed.size < 40 {
+    expect seen.add((state.game.columns, state.game.stock.size))
+    move = move_in(status_after(edit state, "t"), state.game)
+    var by_hand = copy state
+    screen = press(edit by_hand, keys_for(state.game, move).join("")).text()
+    expect press(edit state, enter).text() == screen and state == by_hand
+  }
+
+  won = copy state
+  for key in ["t", enter] {
+    expect status_after(edit state, key).starts_with("The whole deck is filed") and state == won
+  }
+}
+
+test "Enter plays a tip once, and after u the same tip is given" {
+  var state = App.new(20)
+  expect status_after(edit state, "hhht") == only_good_move
+  faces = faces_on_screen(press(edit state, enter).text(), 3)
+  expect faces.last_items(2).join(" ") == "♦ 2008 ♦ 1968"
+  played = copy state
+  _ = press(edit state, enter)
+  expect state == played and status_after(edit state, "ut") == only_good_move
+}
+
+test "Enter moves just the cards that the tip names, even if more would fit" {
+  var state = App.new(590)
+  expect status_after(edit state, "t{enter}t{enter}t")
+    == "Tip: move 1 card from column 3 to column 1. Press Enter to play it."
+  before = copy state.game
+  _ = press(edit state, enter)
+  expect state.game.columns[0].size == before.columns[0].size + 1
+  expect after(before, "31").columns[0].size > state.game.columns[0].size
+}
+
+test "t puts lifted cards back, and a draw by Enter reports its rollover" {
+  var state = App.new(33)
+  expect status_after(edit state, "dddd1t") == "Tip: draw. Press Enter to play it."
+  expect state.hand is none
+  expect status_after(edit state, enter).starts_with("2030–2049 rolled over to 2130–2149.")
+  expect state.game.cutoff == 2050 and state.game.draws_left() == 2 and state.game.holds_left == 3
+}
+
+test "the question and the rules page leave a tip standing, and don't pass on t or Enter" {
+  var session = ui.Session.new((79, 22)), state = App.new(20)
+  screen = Screen.of(press_in(edit session, edit state, "hhht"))
+  before = copy state
+  for keys in ["q{enter}", "?{enter}t\x1b"] {
+    expect Screen.of(press_in(edit session, edit state, keys)) == screen and state == before
+  }
+
+  _ = press_in(edit session, edit state, enter)
+  expect state.game == after(before.game, "24")
+}
+
+test "a refused move withdraws a tip" {
+  var state = App.new(20)
+  expect status_after(edit state, "hhhth{enter}") == "You have no holds left."
+  expect state.game == after(deals.deal(20), "hhh")
 }
