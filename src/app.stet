@@ -22,10 +22,13 @@ pub type Notice =
   | nothing_to_undo
   | dealt
   | tip(Move)
+  | way_back(moves: Size)
 
 pub fn Notice.is_refusal(self) -> Bool {
   self is :refused(_, _) | :nothing_to_file | :nothing_to_undo
 }
+
+pub fn Notice.is_answer(self) -> Bool { self is :tip(_) | :way_back(_) }
 
 data Snapshot { number: DealNumber, game: Game }
 
@@ -62,13 +65,15 @@ pub type App {
   claim if @notice is :filed(card) { @game.filed.last() == card }
 
   // Short of undo or a fresh start, the game changes only by a legal move, which can be undone.
-  claim every method except [undo, start] {
+  claim every method except [undo, rewind, accept, start] {
     costs_nothing(old self, self)
       or (follows(old @game, @game) and @number == old @number and is_remembered(old self, self))
   }
 
   // Choosing what to lift, or where to look, isn't a move.
-  claim every method except [undo, start, play, choose, file] { costs_nothing(old self, self) }
+  claim every method except [undo, rewind, accept, start, play, choose, file] {
+    costs_nothing(old self, self)
+  }
 
 pub fn App.new(number: DealNumber) -> App {
   claim result.number == number and result.game == deals.deal(number)
@@ -223,29 +228,59 @@ pub fn App.undo(edit self) {
 
   claim @hand is none
 
-  (@hand, @scroll) = (none, 0)
-  before = @history.pop() else {
-    @notice = :nothing_to_undo
-    return
+  if @history.is_empty() {
+    (@hand, @scroll, @notice) = (none, 0, :nothing_to_undo)
+  } else {
+    @rewind(1)
   }
-
-  (@number, @game, @notice) = (before.number, before.game, :undone)
-  @is_stuck = solver.is_dead_end(@game)
 }
 
-// Looks for a win, and gives its first move as a tip.
+// This doesn't undo the moves one by one, since each would cost a search for a dead end.
+fn App.rewind(edit self, moves: Size) {
+  require 1 <= moves <= @history.size
+
+  before = @history[@history.size - moves]
+  @history.truncate(@history.size - moves)
+  (@number, @game, @hand, @notice) = (before.number, before.game, none, :undone)
+  @is_stuck = solver.is_dead_end(@game)
+  @scroll = 0
+}
+
+// Looks for a win, and answers with its first move, or else with the way back to one.
 pub fn App.ask(edit self) {
   if @game.is_won() { return }
   var book = copy @books.get(@number)?.value else Book.new()
-  _ = book.study(@game)
+  if not book.study(@game) {
+    for before in reverse @history {
+      if book.study(before.game) { break }
+    }
+  }
+
+  // The answer is read afterward, since a win from further back may pass through a later position.
   (@hand, @scroll) = (none, 0)
-  @notice = if book.tip(@game) is some(move) { :tip(move) } else { :quiet }
+  @notice = if book.tip(@game) is some(move) {
+    :tip(move)
+  } else {
+    :way_back(way_back(book, @history))
+  }
+
   @books[@number] = Frozen.of(book)
+}
+
+// How many moves ago there was last a position that has a tip.
+fn way_back(book: Book, history: [Frozen<Snapshot>]) -> Size {
+  latest = history.find_last_where(before => book.tip(before.game) is not none)
+    else panic("a deal's opening has a tip")
+  history.size - latest
 }
 
 // Does what the answer that's standing offers, if there is one.
 pub fn App.accept(edit self) {
-  if @notice is :tip(move) { @play(move) }
+  match @notice {
+    :tip(move) => @play(move)
+    :way_back(moves) => @rewind(moves)
+    else => {}
+  }
 }
 
 // Whether the last key changed this card's century.

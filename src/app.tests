@@ -1,3 +1,5 @@
+import random
+
 pub fn playing(position: Game) -> App {
   App { number: 1, game: position, is_stuck: solver.is_dead_end(position) }
 }
@@ -37,4 +39,49 @@ test "undo goes back through a long sitting, with its retries and new deals" {
 
   state.undo()
   expect state.notice == :nothing_to_undo
+}
+
+// Tries moves at random, many of which are refused, and now and then undoes one or retries.
+fn play_carelessly(edit state: App, edit rng: random.Rng) {
+  for _ in 0..rng.below(300) {
+    match rng.below(100) {
+      0 => state.start(state.number)
+      1..=2 => state.undo()
+      3..=7 => state.play(:draw)
+      8..=9 => state.play(:hold)
+      10..=19 => state.file()
+      else => state.choose(rng.below(4))
+    }
+  }
+}
+
+test "after careless play, asking costs nothing, and the answers lead to a win" (
+  number: DealNumber,
+) {
+  set_time_limit(120s)
+  var state = App.new(number), rng = random.new(number)
+  for _ in 0..2 {
+    play_carelessly(edit state, edit rng)
+    before = copy state
+    state.ask()
+    expect state.game == before.game and state.history == before.history and state.hand is none
+  }
+
+  if state.notice is :way_back(moves) {
+    var by_hand = copy state
+    for _ in 0..moves {
+      expect by_hand.game != deals.deal(number)
+      by_hand.undo()
+    }
+
+    state.accept()
+    expect state == by_hand
+  }
+
+  var seen = Set<([List<Card>; 4], Int)>()
+  while state.game.filed.size < 40 {
+    state.ask()
+    expect state.notice is :tip(_) and seen.add((state.game.columns, state.game.stock.size))
+    state.accept()
+  }
 }

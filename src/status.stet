@@ -10,9 +10,14 @@ pub fn message(state: App) -> Text {
   claim if says_stuck(result) { not game.can_be_won(state.game) }
   claim says_won(result) == cards.is_whole_deck(state.game.filed)
 
-  // Only lifted cards or a refusal keep the search's verdict from the player.
+  // Only lifted cards, a refusal or t's answer keep the search's verdict from the player.
   claim if state.is_stuck and state.hand is none and not says_won(result) {
-    says_stuck(result) or state.notice is :refused(_, _) | :nothing_to_file | :nothing_to_undo
+    says_stuck(result)
+      or state.notice is :refused(_, _)
+        | :nothing_to_file
+        | :nothing_to_undo
+        | :tip(_)
+        | :way_back(_)
   }
 
   position = state.game
@@ -21,8 +26,8 @@ pub fn message(state: App) -> Text {
     return "{hand.count.with_noun("card", "cards")} lifted. Place with 1-4, or file with f. ↑↓ more or fewer, Esc back."
   }
 
-  if not state.notice.is_refusal() and state.is_stuck {
-    return "Stuck: no more cards can be filed. Press u to undo, or r to retry the deal."
+  if state.is_stuck and not state.notice.is_refusal() and not state.notice.is_answer() {
+    return "Stuck: no more cards can be filed. Press t for the way back, or r to retry."
   }
 
   match state.notice {
@@ -36,6 +41,7 @@ pub fn message(state: App) -> Text {
     :nothing_to_undo => "There's nothing to undo."
     :dealt => "Deal {state.number}, from the start. Press u to go back to the game you left."
     :tip(move) => "Tip: {describe(position, move)}. Press Enter to play it."
+    :way_back(moves) => "No win found from here. Press Enter to undo {moves.with_noun("move", "moves")}, to where there is one."
   }
 }
 

@@ -301,10 +301,11 @@ test "resizing leaves the question standing, and a small window shows as much of
   expect session.has_quit()
 }
 
+const stuck = "Stuck: no more cards can be filed. Press t for the way back, or r to retry."
+
 test "a real game's dead end of 3,089 positions is announced, before and after the question" {
   keys = "34 13 14 13 h 13 23 d 14 23 4v2 24 h 42 4v3 34 2v1 12 h 24 2vv4 4v2 24 4vvv2 24"
     + " d 41 13 d 32 d 24 21 24"
-  stuck = "Stuck: no more cards can be filed. Press u to undo, or r to retry the deal."
   var state = App.new(19635)
   expect press(edit state, keys.replace("v", down)).text().lines()[22] == stuck
   expect press(edit state, "q").text().lines()[22] == asked
@@ -464,4 +465,72 @@ test "a refused move withdraws a tip" {
   var state = App.new(20)
   expect status_after(edit state, "hhhth{enter}") == "You have no holds left."
   expect state.game == after(deals.deal(20), "hhh")
+}
+
+fn offer(moves: Str) -> Text {
+  "No win found from here. Press Enter to undo {moves}, to where there is one."
+}
+
+test "after a losing move, t offers to undo it, and then gives a tip" {
+  var state = App.new(20)
+  expect status_after(edit state, "hhh13t") == offer("1 move") and state.game.draws_left() == 4
+  expect faces_on_screen(press(edit state, enter).text(), 0).last() == "♣ 1966"
+  expect status_after(edit state, "t") == only_good_move
+}
+
+test "Stuck gives way to the way back, which is the same as pressing u that often" {
+  var state = App.new(15)
+  expect status_after(edit state, "ddddddd") == stuck
+  var by_hand = copy state
+  expect status_after(edit state, "t") == offer("3 moves")
+  expect status_after(edit state, "\x1b") == stuck
+  expect status_after(edit state, enter) == stuck and state.game == by_hand.game
+  expect Screen.of(press(edit state, "t{enter}")) == Screen.of(press(edit by_hand, "uuu"))
+  expect state.game.cutoff == 2030 and state.game.draws_left() == 3
+  expect status_after(edit state, "uuuu") == "Undone." and state.game == deals.deal(15)
+  expect status_after(edit state, "u") == "There's nothing to undo."
+}
+
+test "the way back stops at a win that the dealer's own solver misses" {
+  var state = App.new(1)
+  expect status_after(edit state, "dddddddt") == offer("2 moves")
+  expect status_after(edit state, "{enter}t").starts_with("Tip: ") and state.game.cutoff == 2050
+  expect solver.solve(state.game) is none
+
+  win = "41 h 3f 31 4f 4f 42 42 4f 1vv3 31 23 42 3vvv4 43 14 1f d 4f 32 41 1f 1f 1f 14 1f 21 1f 1f"
+    + " 1f 1f 21 42 24 2f 2f 42 2f 2f 14 1f 41 14 1f 31 3f 43 2f 2f 2f 2f 1f 1f 1f 1f 1f 1f 2f 3f"
+    + " 3f 3f 2f 31 3f 1f 1f 1f"
+  keys = each(win.replace("v", down), "{enter}t".repeat(100))
+  expect status_after(edit state, keys).starts_with("The whole deck is filed")
+}
+
+test "the way back stays on this side of a retry or a new deal" {
+  var state = App.new(each(15, 20))
+  _ = press(edit state, "tdddddddt")
+  state.start(15)
+  expect status_after(edit state, "t").starts_with("Tip: ")
+  expect status_after(edit state, "dddddddt") == offer("3 moves")
+}
+
+test "scrolling, resizing, the rules and the question leave either answer standing" {
+  var session = ui.Session.new((80, 24)), state = App.new(20)
+  screen = Screen.of(press_in(edit session, edit state, each("hhht", "hhh13t")))
+  for keys in [up, down, "??", "qx", "x", "t"] {
+    expect Screen.of(press_in(edit session, edit state, keys)) == screen
+  }
+
+  session.resize((70, 10))
+  _ = press_in(edit session, edit state, enter)
+  session.resize((80, 24))
+  expect Screen.of(press_in(edit session, edit state, "")) == screen
+}
+
+test "Esc, lifting, any move, u, r and n withdraw either answer, and Enter then does nothing" {
+  var state = App.new(20)
+  _ = press(edit state, each("hhht", "hhh13t"))
+  keys = each("\x1b", "1", "11", "12", "24", "f", "d", "h", "u", "r", "n", "du", "ru", "nu")
+  expect not status_after(edit state, keys).contains("Enter")
+  before = copy state
+  _ = press(edit state, enter)
+  expect state == before
 }
