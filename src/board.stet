@@ -88,18 +88,31 @@ fn draw_column(edit frame: Frame, state: App, column: Column, palette: ColorSupp
   }
 
   lifted = if state.hand is some(hand) and hand.column == column { hand.count } else { 0 }
+  tipped = cards_in_tip(state.notice, column)
   for at, card in pile {
     is_lifted = at >= pile.size - lifted
     continues_run = at > 0 and card.fits_on(pile[at - 1], state.game.cutoff)
     style = Style { color: suit_color(card.suit, palette), reverse: is_lifted }
     frame.put(left, top + at, if continues_run { "│         │" } else { "╭─      ──╮" }, style)
     draw_face(edit frame, left + 1, top + at, state, card, style)
+    if at >= pile.size - tipped {
+      frame.put(left + column_width - 1, top + at, "◄", Style { bold: true })
+    }
   }
 
   style = Style { color: suit_color(top_card.suit, palette), reverse: lifted > 0 }
   can_file = state.game.refusal(:file(column)) is none
   frame.put(left, top + pile.size, if can_file { "│  file!  │" } else { "│         │" }, style)
   frame.put(left, top + pile.size + 1, "╰─────────╯", style)
+}
+
+// How many cards the tip that's standing would take from the end of this column.
+fn cards_in_tip(notice: app.Notice, column: Column) -> Size {
+  match notice {
+    :tip(:shift(shift)) if shift.from == column => shift.count
+    :tip(:file(from)) if from == column => 1
+    else => 0
+  }
 }
 
 // The two digits that the calendar stores are bold, and the century that it guessed is not.

@@ -1,7 +1,7 @@
 // These read the columns off the screen after every key, and compare them with the position.
 import ./app { playing }
 import ./screens {
-  Screen, Shot, Tour, counted_year, goes_on, is_next_to_file, press, tall_window, up,
+  Screen, Shot, Tour, counted_year, enter, goes_on, is_next_to_file, press, tall_window, up,
 }
 
 const heading_row = 2
@@ -127,4 +127,39 @@ test "the tours show every mark" {
 
   expect all_shots.any(shot => shot.state.hand is some(hand) and hand.count > 1)
   expect Set.of(all_shots.map(shot => shot.state.game.cutoff)).size == 8
+}
+
+// The cards that have ◄ beside them, as in "♠ 1961".
+fn marked_faces(screen: Screen) -> List<Text> {
+  var faces = List<Text>()
+  for row, cells in screen.rows {
+    for at, cell in cells {
+      if cell.char == '◄' { faces.push(screen.text(at - 9, row, 6)) }
+    }
+  }
+
+  faces
+}
+
+test "◄ marks just the cards that Enter takes from their column, and they don't look lifted" {
+  var state = App.new(each(1, 590))
+  while not state.game.is_won() {
+    before = copy state.game
+    screen = Screen.of(press(edit state, "1t", (79, 22)))
+    expect screen.rows.all(cells => cells.all(cell => not cell.style.reverse))
+    expect marked_faces(Screen.of(press(edit state, enter))).is_empty()
+    var taken = List<Card>()
+    for column, pile in before.columns {
+      taken += pile.filter(card => not state.game.columns[column].has(card))
+    }
+
+    expect marked_faces(screen)
+      == taken.map(card => "{card.suit.symbol} {counted_year(card, before.cutoff)}")
+  }
+}
+
+test "the mark goes with its tip, and the way back has none" {
+  var state = App.new(20)
+  expect marked_faces(Screen.of(press(edit state, "hhht"))) == ["♦ 1968"]
+  expect marked_faces(Screen.of(press(edit state, each("\x1b", "2", "13t")))).is_empty()
 }
