@@ -264,8 +264,12 @@ pub fn App.ask(edit self) {
     :way_back(way_back(book, @history))
   }
 
+  book.count_answer(@game)
   @books[@number] = Frozen.of(book)
 }
+
+// In how many positions of this deal the player has been given either answer.
+pub fn App.tips_taken(self) -> Size { @books.get(@number)?.answered.size else 0 }
 
 // How many moves ago there was last a position that has a tip.
 fn way_back(book: Book, history: [Frozen<Snapshot>]) -> Size {

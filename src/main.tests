@@ -59,6 +59,15 @@ test "with nothing to undo, q quits at once and names the deal" {
   expect main() == 0 and parting_line() == "That was deal 1.\n"
 }
 
+test "asking for a tip leaves nothing to undo, so q still quits at once" {
+  run_as_written()
+  Env.arguments = ["20"]
+  Stdin.after(1s, "t")
+  Stdin.after(2s, "q")
+  expect main() == 0 and parting_line() == "That was deal 20.\n"
+  expect last_screen().text().contains("Deal 20, 1 tip\n")
+}
+
 test "after a new deal, the parting line names the one that the title bar last showed" {
   run_as_written()
   Env.arguments = ["1"]

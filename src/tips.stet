@@ -9,11 +9,15 @@ pub type Book {
   steps: Map<Layout, Step> = Map(),
   // Asking again in a lost game would otherwise repeat every search on the way back.
   given_up: Set<Game> = Set(),
+  // Where the player has been given a tip or the way back.
+  pub readonly answered: Set<Layout> = Set(),
 }
 
 pub fn Book.new() -> Book { Book {} }
 
 pub fn Book.tip(self, position: Game) -> Move? { @steps.get(position.layout())?.move }
+
+pub fn Book.count_answer(edit self, position: Game) { @answered.add(position.layout()) }
 
 // Looks for a win, unless one is known already. Returns whether this position now has a tip.
 pub fn Book.study(edit self, position: Game) -> Bool {

@@ -81,10 +81,12 @@ fn card_table(state: App, palette: ColorSupport) {
 }
 
 fn title_bar(state: App) {
+  taken = state.tips_taken()
+  count = if taken > 0 { ", {taken.with_noun("tip", "tips")}" } else { "" }
   ui.row(height: :fixed(2), () => {
     ui.label("The Wrong Century Patience", style: Style { bold: true })
     ui.spacer()
-    ui.label("Deal {state.number}", style: Style { dim: true })
+    ui.label("Deal {state.number}{count}", style: Style { dim: true })
   })
 }
 

@@ -382,6 +382,10 @@ test "whatever keys are pressed, each card shows its year and no message is cut"
 
 fn status_after(edit state: App, keys: Str) -> Text { press(edit state, keys).text().lines()[22] }
 
+fn title_after(edit state: App, keys: Str) -> Text {
+  press(edit state, keys).text().lines()[0].trim_prefix("The Wrong Century Patience").trim()
+}
+
 // In deal 20 after three holds, where the other two legal moves lose.
 const only_good_move = "Tip: move 1 card from column 2 to column 4. Press Enter to play it."
 
@@ -415,6 +419,7 @@ test "t and Enter in turn win a deal, by the moves that the tips name" {
     expect press(edit state, enter).text() == screen and state == by_hand
   }
 
+  expect title_after(edit state, "") == "Deal {state.number}, {seen.size} tips"
   won = copy state
   for key in ["t", enter] {
     expect status_after(edit state, key).starts_with("The whole deck is filed") and state == won
@@ -429,6 +434,7 @@ test "Enter plays a tip once, and after u the same tip is given" {
   played = copy state
   _ = press(edit state, enter)
   expect state == played and status_after(edit state, "ut") == only_good_move
+  expect title_after(edit state, "") == "Deal 20, 1 tip"
 }
 
 test "Enter moves just the cards that the tip names, even if more would fit" {
@@ -476,13 +482,14 @@ test "after a losing move, t offers to undo it, and then gives a tip" {
   expect status_after(edit state, "hhh13t") == offer("1 move") and state.game.draws_left() == 4
   expect faces_on_screen(press(edit state, enter).text(), 0).last() == "♣ 1966"
   expect status_after(edit state, "t") == only_good_move
+  expect title_after(edit state, "") == "Deal 20, 2 tips"
 }
 
 test "Stuck gives way to the way back, which is the same as pressing u that often" {
   var state = App.new(15)
   expect status_after(edit state, "ddddddd") == stuck
-  var by_hand = copy state
   expect status_after(edit state, "t") == offer("3 moves")
+  var by_hand = copy state
   expect status_after(edit state, "\x1b") == stuck
   expect status_after(edit state, enter) == stuck and state.game == by_hand.game
   expect Screen.of(press(edit state, "t{enter}")) == Screen.of(press(edit by_hand, "uuu"))
@@ -533,4 +540,27 @@ test "Esc, lifting, any move, u, r and n withdraw either answer, and Enter then 
   before = copy state
   _ = press(edit state, enter)
   expect state == before
+}
+
+test "each deal keeps its own count of tips, through a retry, a new deal and undo" {
+  var state = App.new(20)
+  expect title_after(edit state, "hhh") == "Deal 20"
+  expect title_after(edit state, "t") == "Deal 20, 1 tip"
+  expect title_after(edit state, "r") == "Deal 20, 1 tip"
+  fresh = title_after(edit state, "n")
+  expect fresh == "Deal {state.number}" and title_after(edit state, "u") == "Deal 20, 1 tip"
+  state.start(15)
+  expect title_after(edit state, "tdt") == "Deal 15, 2 tips"
+  expect title_after(edit state, "uu") == "Deal 20, 1 tip"
+  state.start(15)
+  expect title_after(edit state, "") == "Deal 15, 2 tips"
+}
+
+test "a position counts once however it was reached, and those that t looks back through don't" {
+  var state = playing(position("61 | 63 | 66 |"))
+  expect title_after(edit state, "1f 2f tt uu 2f 1f t 31 13 t") == "Deal 1, 1 tip"
+  state.start(15)
+  expect title_after(edit state, "dddddddtt{enter}") == "Deal 15, 1 tip"
+  expect title_after(edit state, "r dht r hdt") == "Deal 15, 2 tips"
+  expect title_after(edit state, "r hht") == "Deal 15, 3 tips"
 }
