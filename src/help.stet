@@ -20,6 +20,7 @@ pub const page = """
   ↑ ↓    lift more or fewer, or scroll a long column      f    file a card
   d      draw               h  hold and draw              u    undo
   r      retry this deal    n  new deal                   q    quit
+  t      get a tip, or the way back to a win            Enter  follow it
 
   Every deal can be won. Press ? or Esc to go back to it.
   """

@@ -15,10 +15,11 @@ const key_hints = [
   ("f", "file"),
   ("d", "draw"),
   ("h", "hold"),
+  ("t", "tip"),
   ("u", "undo"),
   ("r", "retry"),
   ("n", "new"),
-  ("?", "rules"),
+  ("?", "help"),
   ("q", "quit"),
 ]
 
@@ -104,10 +105,12 @@ fn status_line(state: App) {
 }
 
 fn key_line() {
-  ui.row(height: :fixed(1), () => {
+  ui.row(height: :fixed(1), gap: 2, () => {
     for (key, action) in key_hints {
-      ui.label(key, style: Style { bold: true })
-      ui.label(" {action}  ", style: Style { dim: true })
+      ui.row(() => {
+        ui.label(key, style: Style { bold: true })
+        ui.label(" {action}", style: Style { dim: true })
+      })
     }
   })
 }

@@ -368,6 +368,8 @@ test "whatever keys are pressed, each card shows its year and no message is cut"
     "u",
     "r",
     "n",
+    "t",
+    enter,
     up,
     down,
     "\x1b",
@@ -563,4 +565,12 @@ test "a position counts once however it was reached, and those that t looks back
   expect title_after(edit state, "dddddddtt{enter}") == "Deal 15, 1 tip"
   expect title_after(edit state, "r dht r hdt") == "Deal 15, 2 tips"
   expect title_after(edit state, "r hht") == "Deal 15, 3 tips"
+}
+
+test "the key line and the rules tell of t in the smallest window" {
+  var state = App.new(1)
+  expect press(edit state, "", size: (79, 22)).text().lines()[21]
+    == "1-4 move  f file  d draw  h hold  t tip  u undo  r retry  n new  ? help  q quit"
+  rules = press(edit state, "d?q", size: (79, 22)).text()
+  expect rules.contains("\nt      get a tip") and rules.lines()[21] == asked
 }
