@@ -26,7 +26,7 @@ fn Line.then(self, move: Move) -> Line? {
 }
 
 pub fn after(position: Game, legal_move: Move) -> Game {
-  claim is_outcome(position, legal_move, result)
+  claim is_legal(position, legal_move) and is_outcome(position, legal_move, result)
 
   var next = copy position
   next.play(legal_move) catch _ { panic("the move is legal") }

@@ -1,6 +1,9 @@
 // The wins that have been found in one deal. Tips are read from these, since a fresh search after
 // each move could miss the win, or lead back to where the player has just been.
-import ./game { Game, Layout, Move }
+part tips_proofs
+
+import ./cards { is_whole_deck }
+import ./game { Game, Layout, Move, Route, is_legal, is_outcome }
 import ./solver
 
 data Step { move: Move, moves_to_win: Int }
@@ -12,6 +15,15 @@ pub type Book {
   // Where the player has been given a tip or the way back.
   pub readonly answered: Set<Layout> = Set(),
 }
+  // Each tip is a legal move, which wins or leads to a tip that's one move nearer to a win.
+  claim every position: Game { is_sound(@steps, position) }
+
+  claim every position: Game {
+    if @given_up.has(position) { solver.find_win(position) is none }
+  }
+
+  // A tip is never lost or changed.
+  claim every method { keeps_tips(old self, self) }
 
 pub fn Book.new() -> Book { Book {} }
 
@@ -21,6 +33,9 @@ pub fn Book.count_answer(edit self, position: Game) { @answered.add(position.lay
 
 // Looks for a win, unless one is known already. Returns whether this position now has a tip.
 pub fn Book.study(edit self, position: Game) -> Bool {
+  claim result == (@tip(position) is not none)
+  claim if solver.find_win(position) is not none { result or position.is_won() }
+
   if @tip(position) is none and not @given_up.has(position) {
     if solver.find_win(position) is some(moves) {
       @learn(position, moves)
@@ -35,13 +50,30 @@ pub fn Book.study(edit self, position: Game) -> Bool {
 // Replays a win under the real rules, and then records it from its end. A position that has a tip
 // keeps it, so tips can't lead in a circle.
 fn Book.learn(edit self, start: Game, moves: [Move]) {
+  claim @tip(start) is not none or start.is_won()
+
   var route: List<Game> = [start]
-  for at, move in moves { route.push(solver.after(route[at], move)) }
+  for at, move in moves {
+    invariant route.size == at + 1 and route[0] == start
+    invariant every done in 0..at {
+      is_legal(route[done], moves[done]) and is_outcome(route[done], moves[done], route[done + 1])
+    }
+
+    route.push(solver.after(route[at], move))
+  }
+
   if not route[moves.size].is_won() { panic("the solver's moves don't win") }
 
   var moves_to_win = 0
   for at, move in reverse moves {
+    invariant every position: Game { is_sound(@steps, position) }
+    invariant wins_in(@steps, route[at], moves_to_win) and keeps_steps(old @steps, @steps)
+
     step = Step { move, moves_to_win: moves_to_win + 1 }
+    spec before = @steps
     moves_to_win = @steps.get_or_insert(route[at].layout(), step).moves_to_win
+    prove every position: Game { is_sound(@steps, position) } by {
+      stays_sound(before, @steps, route[at], step, route[at + 1], position)
+    }
   }
 }
