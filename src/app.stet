@@ -64,6 +64,18 @@ pub type App {
   // The card that's reported as filed is the one that was filed last.
   claim if @notice is :filed(card) { @game.filed.last() == card }
 
+  // An answer is the book's, so it can't outlast the position that it was about either.
+  claim is_true_answer(self)
+
+  // Each position is solved, as an opening is, or comes after an unfinished one of the same deal.
+  claim comes_after(@history, @history.size, @number, @game)
+  claim every at in 0..@history.size {
+    comes_after(@history, at, @history[at].number, @history[at].game)
+  }
+
+  // Only asking changes the tips that are known, or their count.
+  claim every method except [ask] { identical(@books, old @books) }
+
   // Short of undo or a fresh start, the game changes only by a legal move, which can be undone.
   claim every method except [undo, rewind, accept, start] {
     costs_nothing(old self, self)
@@ -238,6 +250,7 @@ pub fn App.undo(edit self) {
 // This doesn't undo the moves one by one, since each would cost a search for a dead end.
 fn App.rewind(edit self, moves: Size) {
   require 1 <= moves <= @history.size
+  claim is_rewound(old self, moves, self)
 
   before = @history[@history.size - moves]
   @history.truncate(@history.size - moves)
@@ -248,13 +261,25 @@ fn App.rewind(edit self, moves: Size) {
 
 // Looks for a win, and answers with its first move, or else with the way back to one.
 pub fn App.ask(edit self) {
+  claim costs_nothing(old self, self)
+  claim if @game.is_won() {
+    identical(self, old self)
+  } else {
+    @notice is :tip(_) | :way_back(_) and @hand is none and is_counted(old self, self)
+  }
+
+  // No tip is lost or changed, and the other deals are left alone.
+  claim every position: Game {
+    if known_tip(old self, position) is some(move) { known_tip(self, position) == move }
+  }
+
+  claim every other: DealNumber {
+    other == @number or identical(@books.get(other), (old @books).get(other))
+  }
+
   if @game.is_won() { return }
   var book = copy @books.get(@number)?.value else Book.new()
-  if not book.study(@game) {
-    for before in reverse @history {
-      if book.study(before.game) { break }
-    }
-  }
+  look_back(edit book, self)
 
   // The answer is read afterward, since a win from further back may pass through a later position.
   (@hand, @scroll) = (none, 0)
@@ -268,11 +293,33 @@ pub fn App.ask(edit self) {
   @books[@number] = Frozen.of(book)
 }
 
+// Studies the position on the table, and then those that undo would bring back, until one has a
+// tip.
+fn look_back(edit book: Book, state: App) {
+  require not state.game.is_won()
+  claim tips.keeps_tips(old book, book) and identical(book.answered, (old book).answered)
+
+  // It gets no further than the deal's opening.
+  claim book.tip(state.game) is not none or any at in 0..state.history.size {
+    book.tip(state.history[at].game) is not none and has_only_moved_since(state, at)
+  }
+
+  if book.study(state.game) { return }
+  for at, before in reverse state.history {
+    invariant tips.keeps_tips(old book, book) and identical(book.answered, (old book).answered)
+    invariant at > 0 and has_only_moved_since(state, at - 1)
+
+    if book.study(before.game) { return }
+  }
+}
+
 // In how many positions of this deal the player has been given either answer.
 pub fn App.tips_taken(self) -> Size { @books.get(@number)?.answered.size else 0 }
 
 // How many moves ago there was last a position that has a tip.
 fn way_back(book: Book, history: [Frozen<Snapshot>]) -> Size {
+  proved require history.any(before => book.tip(before.game) is not none)
+
   latest = history.find_last_where(before => book.tip(before.game) is not none)
     else panic("a deal's opening has a tip")
   history.size - latest
@@ -280,6 +327,17 @@ fn way_back(book: Book, history: [Frozen<Snapshot>]) -> Size {
 
 // Does what the answer that's standing offers, if there is one.
 pub fn App.accept(edit self) {
+  claim match old @notice {
+    :tip(move) => is_played(old self, move, self)
+    :way_back(moves) => is_rewound(old self, moves, self) and @number == old @number
+    else => identical(self, old self)
+  }
+
+  // Nobody who takes the help is left without a tip.
+  claim if old @notice is :tip(_) | :way_back(_) {
+    known_tip(self, @game) is not none or cards.is_whole_deck(@game.filed)
+  }
+
   match @notice {
     :tip(move) => @play(move)
     :way_back(moves) => @rewind(moves)

@@ -56,3 +56,70 @@ spec fn files_leftmost(before: App, after: App) -> Bool {
     costs_nothing(before, after) and after.notice is :nothing_to_file
   }
 }
+
+// That many positions have been taken off the list, and the earliest of them is on the table.
+spec fn is_rewound(before: App, moves: Int, after: App) -> Bool {
+  left = before.history.size - moves
+  0 <= left < before.history.size
+    and after.history == before.history[..left]
+    and after.game == before.history[left].game
+    and after.number == before.history[left].number
+    and after.hand is none
+    and after.notice is :undone
+}
+
+// The first `size` items of `history` led to this position.
+spec fn comes_after(
+  history: [Frozen<Snapshot>],
+  size: Int,
+  number: DealNumber,
+  position: Game,
+) -> Bool {
+  solver.is_solved(position)
+    or (history.get(size - 1) is some(before)
+      and before.number == number
+      and not before.game.is_won())
+}
+
+// There has been no retry or new deal since the position at `at`, as their openings are solved.
+spec fn has_only_moved_since(state: App, at: Int) -> Bool {
+  0 <= at < state.history.size
+    and not solver.is_solved(state.game)
+    and every later in at..state.history.size {
+      state.history[later].number == state.number
+        and (later == at or not solver.is_solved(state.history[later].game))
+    }
+}
+
+spec fn known_tip(state: App, position: Game) -> Move? {
+  state.books.get(state.number)?.tip(position)
+}
+
+// The way back is offered only where there's no tip, and ends at the latest position that has one.
+spec fn is_true_answer(state: App) -> Bool {
+  match state.notice {
+    :tip(move) => known_tip(state, state.game) == move
+    :way_back(moves) => {
+      at = state.history.size - moves
+      has_only_moved_since(state, at)
+        and known_tip(state, state.game) is none
+        and every later in at..state.history.size {
+          (known_tip(state, state.history[later].game) is none) == (later > at)
+        }
+    }
+    else => true
+  }
+}
+
+spec fn was_answered(state: App, layout: game.Layout) -> Bool {
+  state.books.get(state.number) is some(book) and book.answered.has(layout)
+}
+
+// The position on the table counts once, and no other is added.
+spec fn is_counted(before: App, after: App) -> Bool {
+  here = before.game.layout()
+  after.tips_taken() == before.tips_taken() + Int(not was_answered(before, here))
+    and every layout: game.Layout {
+      was_answered(after, layout) == (layout == here or was_answered(before, layout))
+    }
+}

@@ -13,7 +13,7 @@ pub fn random_number() -> DealNumber { 1 + Random.below(last_number) }
 
 // The same number always gives the same deal.
 pub fn deal(number: DealNumber) -> Game {
-  claim can_be_won(result)
+  claim can_be_won(result) and solver.is_solved(result)
   claim result.stock.size == 28 and result.filed.is_empty()
   claim result.cutoff == 1950 and result.holds_left == 3
 
@@ -23,7 +23,7 @@ pub fn deal(number: DealNumber) -> Game {
 // Shuffles until the solver finds a win. Its moves are replayed under the real rules, so a mistake
 // in the solver can't pass off a deal that's impossible.
 fn winnable_deal(number: DealNumber) -> (Game, List<Move>) {
-  claim wins(result.0, result.1)
+  claim wins(result.0, result.1) and solver.is_solved(result.0)
 
   var rng = random.new(number), order = cards.deck()
   loop {

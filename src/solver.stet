@@ -66,8 +66,15 @@ fn explore(take starts: List<Line>) -> List<Line> {
 
 fn is_tidier(a: Line, b: Line) -> Bool { a.clutter < b.clutter }
 
-// Looks harder than `solve`, and finds a win wherever that does, as at every deal's opening.
-pub fn find_win(start: Game) -> List<Move>? { solve(start) else search(start, tip_positions) }
+// This is true of every deal's opening.
+pub spec fn is_solved(start: Game) -> Bool { solve(start) is not none }
+
+// Looks harder than `solve`.
+pub fn find_win(start: Game) -> List<Move>? {
+  claim if is_solved(start) { result is not none }
+
+  solve(start) else search(start, tip_positions)
+}
 
 // The positions of a search that have the same number of draws left.
 type Stage { open: Heap<Line> = Heap(), seen: Set<List<u8>> = Set() }

@@ -1,5 +1,5 @@
 // The line below the columns, which says what just happened or what to do next.
-import ./app { App }
+import ./app { App, Notice }
 import ./cards { Card, Cutoff }
 import ./game { Game, Move, Refusal }
 
@@ -30,7 +30,13 @@ pub fn message(state: App) -> Text {
     return "Stuck: no more cards can be filed. Press t for the way back, or r to retry."
   }
 
-  match state.notice {
+  report(state.notice, position, state.number)
+}
+
+fn report(notice: Notice, position: Game, number: Int) -> Text {
+  claim not says_won(result) and not says_stuck(result)
+
+  match notice {
     :quiet => "Build each suit from late to early, and file its earliest year ▸ first."
     :refused(move, reason) => explain(position, move, reason)
     :nothing_to_file => "No card that's due ▸ is uncovered."
@@ -39,7 +45,7 @@ pub fn message(state: App) -> Text {
     :held => "You hold the calendar at {position.cutoff}. Nothing rolls over."
     :undone => "Undone."
     :nothing_to_undo => "There's nothing to undo."
-    :dealt => "Deal {state.number}, from the start. Press u to go back to the game you left."
+    :dealt => "Deal {number}, from the start. Press u to go back to the game you left."
     :tip(move) => "Tip: {describe(position, move)}. Press Enter to play it."
     :way_back(moves) => "No win found from here. Press Enter to undo {moves.with_noun("move", "moves")}, to where there is one."
   }

@@ -19,7 +19,9 @@ pub type Book {
   claim every position: Game { is_sound(@steps, position) }
 
   claim every position: Game {
-    if @given_up.has(position) { solver.find_win(position) is none }
+    if @given_up.has(position) {
+      solver.find_win(position) is none and not solver.is_solved(position)
+    }
   }
 
   // A tip is never lost or changed.
@@ -33,8 +35,9 @@ pub fn Book.count_answer(edit self, position: Game) { @answered.add(position.lay
 
 // Looks for a win, unless one is known already. Returns whether this position now has a tip.
 pub fn Book.study(edit self, position: Game) -> Bool {
-  claim result == (@tip(position) is not none)
+  claim result == (@tip(position) is not none) and identical(@answered, old @answered)
   claim if solver.find_win(position) is not none { result or position.is_won() }
+  claim if solver.is_solved(position) { result or position.is_won() }
 
   if @tip(position) is none and not @given_up.has(position) {
     if solver.find_win(position) is some(moves) {
