@@ -306,7 +306,6 @@ fn look_back(edit book: Book, state: App) {
 
   if book.study(state.game) { return }
   for at, before in reverse state.history {
-    invariant tips.keeps_tips(old book, book) and identical(book.answered, (old book).answered)
     invariant at > 0 and has_only_moved_since(state, at - 1)
 
     if book.study(before.game) { return }

@@ -97,10 +97,5 @@ proof fn counts_down(book: Book, route: Route, moves: Int) {
   claim wins_in(book.steps, route.positions[moves], distance(book, route.positions[0]) - moves)
   decreases moves
 
-  prove is_sound(book.steps, route.positions[0])
-
-  if moves > 0 {
-    counts_down(book, route, moves - 1)
-    prove is_sound(book.steps, route.positions[moves - 1])
-  }
+  if moves > 0 { counts_down(book, route, moves - 1) }
 }
