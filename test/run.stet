@@ -1,4 +1,5 @@
-// Wins deal 1 in the built program, PROGRAM, on a terminal of its own.
+// Wins deal 1 in the built program, PROGRAM, on a terminal of its own. Then it retries the deal,
+// loses it, and wins by the way back and the tips.
 import exec
 import net
 import settings
@@ -45,6 +46,10 @@ fn main() {
   wait_for(terminal, edit screen, "♦ 1958")
   terminal.add(winning_keys.replace("v", "\x1b[B").bytes)
   wait_for(terminal, edit screen, "The whole deck is filed, in 2030")
+  terminal.add("rdddddddt".bytes)
+  wait_for(terminal, edit screen, "Press Enter to undo 2 moves")
+  terminal.add("\rt".repeat(100).bytes)
+  wait_for(terminal, edit screen, "The whole deck is filed")
   terminal.add("q".bytes)
   wait_for(terminal, edit screen, "That was deal 1.")
 
