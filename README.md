@@ -33,6 +33,12 @@ File all 40 cards. There are four suits, each with a card for every decade.
 Once the stock is empty, the status line says "Stuck" if no shifting of cards would let another be
 filed. It looks through up to 20,000 positions, and says nothing of a dead end that has more.
 
+Press t for a tip. If it finds a win, it gives the first move and marks its cards with ◄, and Enter
+plays it. Keep following the tips and you'll win. If it finds none, it offers the way back: Enter then
+undoes your moves as far as the latest position where it does find one. It can see the stock, and it
+may miss a win, since it gives up on a position after trying 20,000 positions from it, or all that
+there are. The title bar counts the positions of this deal where t has answered.
+
 | Key | What it does |
 |-|-|
 | 1 to 4 | Lift a column's run, and then place as much of it as fits |
@@ -40,6 +46,8 @@ filed. It looks through up to 20,000 positions, and says nothing of a dead end t
 | Esc | Put the lifted cards back |
 | f | File the lifted column's last card, or else the leftmost card that can be filed |
 | d, h | Draw, or hold and draw |
+| t | Ask for a tip, or the way back |
+| Enter | Play the tip, or take the way back |
 | u, r, n | Undo, retry this deal, or start a new one |
 | ? | Show the rules |
 | q | Quit. If the game is unfinished and has something to undo, it asks: y quits, and any other key plays on |
@@ -59,14 +67,24 @@ filed. It looks through up to 20,000 positions, and says nothing of a dead end t
   added. Each draw costs either 20 years or one of the three holds.
 - **The deck.** Each of the 40 cards is always in just one place, and there's no other card. The game
   is won, and the status line says so, exactly when all 40 are filed.
-- **Undo.** Apart from undo, a retry and a new deal, the game changes only by a legal move. Each move,
-  retry and new deal is remembered, and only undo takes anything off that list. It restores the
-  position and the deal that were remembered last. A refused move changes neither the game nor the
-  list.
+- **Undo.** Apart from undo, the way back, a retry and a new deal, the game changes only by a legal
+  move. Each move, retry and new deal is remembered, and only undo and the way back take anything off
+  that list. Undo restores the position and the deal that were remembered last. A refused move changes
+  neither the game nor the list.
 - **Stuck.** The status line never says "Stuck" in a game that legal moves could still win. The search
   behind it finds a dead end only if the stock is empty and no moves would let another card be filed.
   Its verdict is always about the position on the table, and a dead end that it finds becomes the
-  status line's message, unless cards are lifted or there's a refusal to explain.
+  status line's message, unless cards are lifted, there's a refusal to explain or t has answered.
+- **Tips.** A tip is a legal move, and Enter plays exactly that. Following the tips files the deck,
+  and never passes through a position twice. That rests on a check that's made of every win that the
+  search finds: it's replayed under the real rules before any tip is taken from it. A position's tip is
+  never lost or changed.
+- **Asking.** In an unfinished game, the answer is a tip or the way back, and in a won game nothing
+  changes. Asking puts lifted cards back, and changes neither the game nor what undo would bring back.
+  It adds one to this deal's count unless this position has been counted, and nothing else changes a
+  count. With no answer standing, Enter changes nothing.
+- **The way back.** It's offered only where no tip is known, and ends at the latest position that has
+  one. It takes just that many positions off undo's list, and never a retry or a new deal.
 - **Quitting.** A request to quit is granted at once exactly when the game is won or has nothing to
   undo. Raising the question and withdrawing it change nothing else. Which keys do so is only tested.
 - **Marks.** The code that picks the cards for ▸, for ↻ and for a highlighted century picks the ones
@@ -88,6 +106,13 @@ tested, on some numbers. The solver can see the stock, so you may need undo to m
   boxes, marks and highlights in the columns and the sidebar are compared with a slow model. So are
   the cards that the status line names. Its other wording, and scrolling, are tested on examples.
 - That the search does find each dead end of up to 20,000 positions.
+- That t finds the wins that it should, and looks at each position on the way back. Its search agrees
+  with a slow model late in a game, and finds a win that takes over 19,500 positions.
+- The words of t's answers, the ◄ marks and the count in the title bar, and which keys withdraw an
+  answer. Whole games are won by t and Enter, and each tip is compared with what Enter then does.
 - The suits' colors, on terminals with 16 colors and with more.
 - The deal number on the command line and in the parting line, the exit codes, and restoring the
   terminal.
+
+**Timed by hand:** a tip usually takes under 10 ms. The slowest position that a search for slow ones
+found took 133 ms to give up on, and the way back may spend that on each move that it looks through.
