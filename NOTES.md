@@ -1,7 +1,10 @@
 # Notes
 
 ## Open questions about the spec
-None.
+- **What should `--holds` do with a deal that can't be won with so few?** Deal 8511 can't be won with
+  0, 1 or 2, and its cards mustn't change. Playing it would break rules 7 and 11, so for now a deal is
+  refused unless a win is found. That also turns away a few deals whose wins are too hard to find,
+  such as 753 with no holds. Would you rather play them all, with a warning and perhaps no tips?
 
 ## Rules that must always hold
 1. The year on a card is the one that the cutoff gives it now, and it's the year that every move is
@@ -9,9 +12,10 @@ None.
 2. A rollover never moves a card.
 3. I can lift a run only if it's in order right now, and a legal move is never refused.
 4. No card is lost or doubled, and I win only when the whole deck is filed.
-5. Every draw advances the cutoff unless I spend a hold, and I never get more than my three holds.
+5. Every draw advances the cutoff unless I spend a hold, and I never get more holds in a deal than I
+   asked for, by any key or tip.
 6. A move that's refused costs me nothing, and undo puts everything back.
-7. Every deal that I'm given can be won.
+7. Every deal that I'm given can be won, with the holds that it begins with.
 8. No single key but Ctrl-C ends an unfinished game that has something to undo, and playing on after
    the question costs me nothing.
 9. I'm never told "Stuck" in a game that I can still win, and I am told at every dead end of up to
@@ -22,13 +26,19 @@ None.
     that has a tip, and never undoes a retry or a new deal.
 12. Asking changes no card, cutoff or hold, and nothing that undo would bring back.
 13. Once a position has had a tip, it has one whenever I come back to it, until I quit.
+14. A number never stands for different cards, whatever the holds.
 
 ## Other rules that a player would notice
 - A card goes on a later one only if their suits match.
 - The card that's due is the earliest unfiled one of its suit, by today's cutoff, counting the stock.
   So a rollover changes which card is due, and what's already filed never blocks a suit.
 - A draw moves the cutoff 20 years.
-- A hold is a draw that leaves the cutoff where it is. There are three to a deal.
+- A hold is a draw that leaves the cutoff where it is. There are three to a deal, or the 0 to 3 that
+  `--holds` gives, through retries and new deals until I quit.
+- With fewer than three holds, a deal that I name is refused if no win is found with that many. A line
+  on standard error says so, and the screen isn't taken over. A random deal is never refused: numbers
+  are drawn until one has a win that's quick to find.
+- The sidebar has a circle for each hold that the deal began with, and the rules page gives that number.
 - A draw is allowed at any time, even with an empty column. The stock is gone through only once.
 - Nothing is filed automatically, since a card may be more use on the table after it rolls over.
 - A filed card comes back only by undo.
@@ -41,7 +51,8 @@ None.
   terminal library doesn't know, such as the keypad's 5 without Num Lock.
 - Ctrl-C never asks.
 - After quitting or Ctrl-C, a line such as "That was deal 19635." on standard output names the deal
-  that was on the table. Nothing is printed after a signal.
+  that was on the table. With fewer than three holds, it's "That was deal 20, with 2 holds.", by how
+  many the deal began with. Nothing is printed after a signal.
 - A refused move puts the lifted cards back, and says why.
 - The cards that the last draw rolled over have their century highlighted until the next action.
 - A dead end is a position where the stock is empty and no shifting of cards would let another be
@@ -62,4 +73,5 @@ None.
 - Keys that are pressed while t is looking, even Ctrl-C, wait until it has answered.
 - The rules page and a small window ignore both t and Enter.
 - A window that's too small takes no moves until it's enlarged.
-- It exits with 0 after quitting, 130 after Ctrl-C, 1 without a terminal, and 2 for a bad deal number.
+- It exits with 0 after quitting, 130 after Ctrl-C, 1 without a terminal, and 2 for a bad deal number,
+  a bad or missing number of holds, or a deal that's refused.
