@@ -6,10 +6,11 @@ import ./cards { Card, Cutoff, deck_size, is_in_deck, is_whole_deck }
 pub const column_count = 4
 pub const first_cutoff = 1950
 pub const years_per_draw = 20
-pub const holds_per_deal = 3
+pub const max_holds = 3
 const opening_rows = 3
 
 pub type Column = Int where 0 <= it < column_count
+pub type Holds = Int where 0 <= it <= max_holds
 
 // Takes the last `count` cards of one column to the end of another.
 pub data Shift { from: Column, count: Size, to: Column }
@@ -32,21 +33,23 @@ pub type Game {
   pub readonly stock: List<Card>,
   pub readonly filed: List<Card> = [],
   pub readonly cutoff: Cutoff = first_cutoff,
-  pub readonly holds_left: Size = holds_per_deal,
+  pub readonly holds_at_start: Holds,
+  pub readonly holds_left: Size,
 }
-  claim @stock.size <= 28 and @stock.size % 4 == 0 and @holds_left <= 3
+  claim @stock.size <= 28 and @stock.size % 4 == 0 and @holds_left <= @holds_at_start <= 3
 
-  // Each of the seven draws that has been made has cost either twenty years or one of three holds.
-  claim @cutoff == 1950 + 20 * ((7 - @stock.size / 4) - (3 - @holds_left))
+  // Each of the seven draws that has been made has cost either twenty years or one of the holds.
+  claim @cutoff == 1950 + 20 * ((7 - @stock.size / 4) - (@holds_at_start - @holds_left))
 
   // Each card of the deck is in just one place, and there's no other card.
   claim every card: Card { copies(self, card) == Int(is_in_deck(card)) }
 
 // Deals the first cards of `order` column by column. The rest are the stock.
-pub fn Game.new(order: [Card]) -> Game {
+pub fn Game.new(order: [Card], holds: Holds = max_holds) -> Game {
   require order.size == deck_size
   proved require is_whole_deck(order)
-  claim result.filed.is_empty() and result.cutoff == 1950 and result.holds_left == 3
+  claim result.filed.is_empty() and result.cutoff == 1950
+  claim result.holds_at_start == holds and result.holds_left == holds
   claim result.stock == order[12..]
   claim every at in 0..4 { result.columns[at] == order[3 * at..3 * at + 3] }
 
@@ -58,6 +61,8 @@ pub fn Game.new(order: [Card]) -> Game {
       order[3 * opening_rows..4 * opening_rows],
     ],
     stock: order[4 * opening_rows..],
+    holds_at_start: holds,
+    holds_left: holds,
   }
 }
 

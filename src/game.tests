@@ -22,6 +22,7 @@ pub fn position(columns: Str, stock: Str = "", cutoff: Cutoff = 2050) -> Game {
     stock: pile(stock),
     filed: cards.deck().filter(each_card => not unfiled.has(each_card)),
     cutoff,
+    holds_at_start: 3,
     holds_left,
   }
 }
@@ -97,4 +98,16 @@ test "there are seven draws, of which three may be holds" {
   for _ in 0..4 { game.play(:draw) }
   expect game.cutoff == 2030 and game.columns.all(column => column.size == 10)
   expect game.play(each(Move.draw, :hold)) fails :no_stock
+}
+
+test "with fewer holds, the rest of the seven draws all move the cutoff" {
+  (holds, last_cutoff) = each((0, 2090), (1, 2070), (2, 2050))
+  var game = Game.new(cards.deck(), holds)
+  for _ in 0..holds { game.play(:hold) }
+  for _ in holds..7 {
+    expect game.play(:hold) fails :no_holds
+    game.play(:draw)
+  }
+
+  expect game.cutoff == last_cutoff and game.stock.is_empty() and game.holds_at_start == holds
 }

@@ -74,6 +74,7 @@ pub spec fn is_true_reason(game: Game, move: Move, reason: Refusal) -> Bool {
 pub spec fn is_outcome(before: Game, move: Move, after: Game) -> Bool {
   after.cutoff == before.cutoff + (if move is :draw { 20 } else { 0 })
     and after.holds_left == before.holds_left - (if move is :hold { 1 } else { 0 })
+    and after.holds_at_start == before.holds_at_start
     and match move {
       :shift(shift) => is_shifted(before, shift, after)
       :file(column) => is_filed(before, column, after)

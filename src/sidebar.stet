@@ -3,7 +3,7 @@ import colors { ColorSupport }
 import extra/tui { Frame, Style }
 import ./board { suit_color }
 import ./cards { Card, Suit, deck_size }
-import ./game { Game, holds_per_deal, years_per_draw }
+import ./game { Game, years_per_draw }
 
 pub const width = 31
 pub const height = 18
@@ -46,7 +46,7 @@ fn draw_stock(edit frame: Frame, top: Int, position: Game) {
   frame.put(0, top, "DRAWS  ", faint)
   frame.append("{draws} {"▮".repeat(draws)}", Style {})
   frame.put(0, top + 1, "HOLDS  ", faint)
-  frame.append("{holds} {"●".repeat(holds)}{"○".repeat(holds_per_deal - holds)}", Style {})
+  frame.append("{holds} {"●".repeat(holds)}{"○".repeat(position.holds_at_start - holds)}", Style {})
   if draws == 0 {
     return frame.put(0, top + 3, "The calendar has stopped.", Style {})
   }

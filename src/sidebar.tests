@@ -1,5 +1,6 @@
 // These read the sidebar off the screen after every key, and compare it with the position.
-import ./screens { Shot, Tour, counted_year, is_next_to_file }
+import ./app { playing }
+import ./screens { Screen, Shot, Tour, counted_year, is_next_to_file, press }
 
 const left_edge = 48
 const top_row = 2
@@ -85,4 +86,18 @@ test "each suit's file is in today's order, with its due card marked and its sto
       }
     }
   }
+}
+
+test "it has a circle for each hold that the deal began with" {
+  (holds, keys, expected) = each(
+    (2, "", "HOLDS  2 ●●"),
+    (2, "h", "HOLDS  1 ●○"),
+    (2, "hdh", "HOLDS  0 ○○"),
+    (1, "d", "HOLDS  1 ●"),
+    (1, "hh", "HOLDS  0 ○"),
+    (0, "h", "HOLDS  0"),
+  )
+  var state = playing(Game.new(cards.deck(), holds))
+  screen = Screen.of(press(edit state, keys))
+  expect screen.text(left_edge, top_row + 6, width).trim_end() == expected
 }
