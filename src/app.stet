@@ -2,7 +2,7 @@
 part app_rules
 
 import ./cards { Card, Cutoff }
-import ./deals { DealNumber }
+import ./deals { Deal, DealNumber }
 import ./game { Column, Game, Move, Refusal, Shift, column_count, follows, is_legal, is_outcome }
 import ./solver
 import ./tips { Book }
@@ -30,10 +30,10 @@ pub fn Notice.is_refusal(self) -> Bool {
 
 pub fn Notice.is_answer(self) -> Bool { self is :tip(_) | :way_back(_) }
 
-data Snapshot { number: DealNumber, game: Game }
+data Snapshot { deal: Frozen<Deal>, game: Game }
 
 pub type App {
-  pub readonly number: DealNumber,
+  pub readonly deal: Frozen<Deal>,
   pub readonly game: Game,
   // The view runs several times for each key, which is too often to search for a dead end.
   pub readonly is_stuck: Bool,
@@ -67,10 +67,10 @@ pub type App {
   // An answer is the book's, so it can't outlast the position that it was about either.
   claim is_true_answer(self)
 
-  // Each position is solved, as an opening is, or comes after an unfinished one of the same deal.
-  claim comes_after(@history, @history.size, @number, @game)
+  // Each position is its deal's opening, or comes after an unfinished one of the same deal.
+  claim comes_after(@history, @history.size, @deal, @game)
   claim every at in 0..@history.size {
-    comes_after(@history, at, @history[at].number, @history[at].game)
+    comes_after(@history, at, @history[at].deal, @history[at].game)
   }
 
   // Only asking changes the tips that are known, or their count.
@@ -79,7 +79,7 @@ pub type App {
   // Short of undo or a fresh start, the game changes only by a legal move, which can be undone.
   claim every method except [undo, rewind, accept, start] {
     costs_nothing(old self, self)
-      or (follows(old @game, @game) and @number == old @number and is_remembered(old self, self))
+      or (follows(old @game, @game) and @deal == old @deal and is_remembered(old self, self))
   }
 
   // Choosing what to lift, or where to look, isn't a move.
@@ -87,12 +87,11 @@ pub type App {
     costs_nothing(old self, self)
   }
 
-pub fn App.new(number: DealNumber) -> App {
-  claim result.number == number and result.game == deals.deal(number)
+pub fn App.new(deal: Frozen<Deal>) -> App {
+  claim result.deal == deal and result.game == deal.opening
   claim result.hand is none and result.history.is_empty()
 
-  opening = deals.deal(number)
-  App { number, game: opening, is_stuck: solver.is_dead_end(opening) }
+  App { deal, game: deal.opening, is_stuck: solver.is_dead_end(deal.opening) }
 }
 
 // Lifts this column's run, or places the lifted cards on it.
@@ -202,7 +201,7 @@ pub fn App.play(edit self, move: Move) {
   claim is_played_if_legal(old self, move, self) and @hand is none
   claim (@notice is :drew(_)) == (move is :draw and is_legal(old @game, move))
 
-  before = Snapshot { number: @number, game: @game }
+  before = Snapshot { deal: @deal, game: @game }
   (@hand, @scroll) = (none, 0)
   @game.play(move) catch reason {
     @notice = :refused(move, reason)
@@ -221,19 +220,19 @@ pub fn App.play(edit self, move: Move) {
 }
 
 // Starts a deal from its beginning. This can be undone too, so a slip of the finger loses nothing.
-pub fn App.start(edit self, number: DealNumber) {
-  claim @number == number and @game == deals.deal(number) and @hand is none
+pub fn App.start(edit self, deal: Frozen<Deal>) {
+  claim @deal == deal and @game == deal.opening and @hand is none
   claim is_remembered(old self, self)
 
-  @history.push(Frozen.of(Snapshot { number: @number, game: @game }))
-  (@number, @game, @hand, @notice) = (number, deals.deal(number), none, :dealt)
+  @history.push(Frozen.of(Snapshot { deal: @deal, game: @game }))
+  (@deal, @game, @hand, @notice) = (deal, deal.opening, none, :dealt)
   @is_stuck = solver.is_dead_end(@game)
   @scroll = 0
 }
 
 pub fn App.undo(edit self) {
   claim if (old @history).last() is some(before) {
-    @game == before.game and @number == before.number and @history + [before] == old @history
+    @game == before.game and @deal == before.deal and @history + [before] == old @history
   } else {
     costs_nothing(old self, self)
   }
@@ -254,7 +253,7 @@ fn App.rewind(edit self, moves: Size) {
 
   before = @history[@history.size - moves]
   @history.truncate(@history.size - moves)
-  (@number, @game, @hand, @notice) = (before.number, before.game, none, :undone)
+  (@deal, @game, @hand, @notice) = (before.deal, before.game, none, :undone)
   @is_stuck = solver.is_dead_end(@game)
   @scroll = 0
 }
@@ -274,11 +273,11 @@ pub fn App.ask(edit self) {
   }
 
   claim every other: DealNumber {
-    other == @number or identical(@books.get(other), (old @books).get(other))
+    other == @deal.number or identical(@books.get(other), (old @books).get(other))
   }
 
   if @game.is_won() { return }
-  var book = copy @books.get(@number)?.value else Book.new()
+  var book = copy @books.get(@deal.number)?.value else Book.new()
   look_back(edit book, self)
 
   // The answer is read afterward, since a win from further back may pass through a later position.
@@ -290,7 +289,7 @@ pub fn App.ask(edit self) {
   }
 
   book.count_answer(@game)
-  @books[@number] = Frozen.of(book)
+  @books[@deal.number] = Frozen.of(book)
 }
 
 // Studies the position on the table, and then those that undo would bring back, until one has a
@@ -304,16 +303,22 @@ fn look_back(edit book: Book, state: App) {
     book.tip(state.history[at].game) is not none and has_only_moved_since(state, at)
   }
 
-  if book.study(state.game) { return }
+  if study(edit book, state.deal, state.game) { return }
   for at, before in reverse state.history {
     invariant at > 0 and has_only_moved_since(state, at - 1)
 
-    if book.study(before.game) { return }
+    if study(edit book, state.deal, before.game) { return }
   }
 }
 
+// Returns whether this position now has a tip. The opening needs no search, as its win is known.
+fn study(edit book: Book, deal: Deal, position: Game) -> Bool {
+  if position == deal.opening and book.tip(position) is none { book.learn(position, deal.win) }
+  book.study(position)
+}
+
 // In how many positions of this deal the player has been given either answer.
-pub fn App.tips_taken(self) -> Size { @books.get(@number)?.answered.size else 0 }
+pub fn App.tips_taken(self) -> Size { @books.get(@deal.number)?.answered.size else 0 }
 
 // How many moves ago there was last a position that has a tip.
 fn way_back(book: Book, history: [Frozen<Snapshot>]) -> Size {
@@ -328,7 +333,7 @@ fn way_back(book: Book, history: [Frozen<Snapshot>]) -> Size {
 pub fn App.accept(edit self) {
   claim match old @notice {
     :tip(move) => is_played(old self, move, self)
-    :way_back(moves) => is_rewound(old self, moves, self) and @number == old @number
+    :way_back(moves) => is_rewound(old self, moves, self) and @deal == old @deal
     else => identical(self, old self)
   }
 

@@ -1,11 +1,13 @@
 import random
 
+pub fn dealt(number: DealNumber) -> App { App.new(Deal.new(number)) }
+
 pub fn playing(position: Game) -> App {
-  App { number: 1, game: position, is_stuck: solver.is_dead_end(position) }
+  App { deal: Deal.new(1), game: position, is_stuck: solver.is_dead_end(position) }
 }
 
 test "undo takes back each move in turn, with its cutoff and its hold" (moves: List<Move>) {
-  var state = App.new(1), earlier = List<Game>()
+  var state = dealt(1), earlier = List<Game>()
   for move in moves {
     if state.game.refusal(move) is none { earlier.push(state.game) }
     state.play(move)
@@ -21,12 +23,12 @@ test "undo takes back each move in turn, with its cutoff and its hold" (moves: L
 }
 
 test "undo goes back through a long sitting, with its retries and new deals" {
-  var state = App.new(1), earlier = List<(DealNumber, Game)>()
+  var state = dealt(1), earlier = List<(DealNumber, Game)>()
   for step in 0..120 {
-    earlier.push((state.number, state.game))
+    earlier.push((state.deal.number, state.game))
     match step % 12 {
-      3 => state.start(state.number)
-      11 => state.start(state.number + 1)
+      3 => state.start(state.deal)
+      11 => state.start(Deal.new(state.deal.number + 1))
       1 | 5 => state.play(:hold)
       else => state.play(:draw)
     }
@@ -34,7 +36,7 @@ test "undo goes back through a long sitting, with its retries and new deals" {
 
   while earlier.pop() is some(expected) {
     state.undo()
-    expect (state.number, state.game) == expected
+    expect (state.deal.number, state.game) == expected
   }
 
   state.undo()
@@ -45,7 +47,7 @@ test "undo goes back through a long sitting, with its retries and new deals" {
 fn play_carelessly(edit state: App, edit rng: random.Rng) {
   for _ in 0..rng.below(300) {
     match rng.below(100) {
-      0 => state.start(state.number)
+      0 => state.start(state.deal)
       1..=2 => state.undo()
       3..=7 => state.play(:draw)
       8..=9 => state.play(:hold)
@@ -59,7 +61,7 @@ test "after careless play, asking costs nothing, and the answers lead to a win" 
   number: DealNumber,
 ) {
   set_time_limit(120s)
-  var state = App.new(number), rng = random.new(number)
+  var state = dealt(number), rng = random.new(number)
   for _ in 0..2 {
     play_carelessly(edit state, edit rng)
     before = copy state

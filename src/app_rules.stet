@@ -2,19 +2,18 @@
 part of app
 
 spec fn costs_nothing(before: App, after: App) -> Bool {
-  after.game == before.game and after.number == before.number and after.history == before.history
+  after.game == before.game and after.deal == before.deal and after.history == before.history
 }
 
 // The position that was left is the next one for undo, and no earlier one is forgotten.
 spec fn is_remembered(before: App, after: App) -> Bool {
-  after.history
-    == before.history + [Frozen.of(Snapshot { number: before.number, game: before.game })]
+  after.history == before.history + [Frozen.of(Snapshot { deal: before.deal, game: before.game })]
 }
 
 spec fn is_played(before: App, move: Move, after: App) -> Bool {
   is_legal(before.game, move)
     and is_outcome(before.game, move, after.game)
-    and after.number == before.number
+    and after.deal == before.deal
     and is_remembered(before, after)
 }
 
@@ -63,7 +62,7 @@ spec fn is_rewound(before: App, moves: Int, after: App) -> Bool {
   0 <= left < before.history.size
     and after.history == before.history[..left]
     and after.game == before.history[left].game
-    and after.number == before.history[left].number
+    and after.deal == before.history[left].deal
     and after.hand is none
     and after.notice is :undone
 }
@@ -72,27 +71,29 @@ spec fn is_rewound(before: App, moves: Int, after: App) -> Bool {
 spec fn comes_after(
   history: [Frozen<Snapshot>],
   size: Int,
-  number: DealNumber,
+  deal: Frozen<Deal>,
   position: Game,
 ) -> Bool {
-  solver.is_solved(position)
-    or (history.get(size - 1) is some(before)
-      and before.number == number
-      and not before.game.is_won())
+  position == deal.opening
+    or (history.get(size - 1) is some(before) and before.deal == deal and not before.game.is_won())
 }
 
-// There has been no retry or new deal since the position at `at`, as their openings are solved.
+spec fn is_sure_of_a_tip(deal: Deal, position: Game) -> Bool {
+  position == deal.opening or solver.is_solved(position)
+}
+
+// There has been no retry or new deal since the position at `at`, as those lead to an opening.
 spec fn has_only_moved_since(state: App, at: Int) -> Bool {
   0 <= at < state.history.size
-    and not solver.is_solved(state.game)
+    and not is_sure_of_a_tip(state.deal, state.game)
     and every later in at..state.history.size {
-      state.history[later].number == state.number
-        and (later == at or not solver.is_solved(state.history[later].game))
+      state.history[later].deal == state.deal
+        and (later == at or not is_sure_of_a_tip(state.deal, state.history[later].game))
     }
 }
 
 spec fn known_tip(state: App, position: Game) -> Move? {
-  state.books.get(state.number)?.tip(position)
+  state.books.get(state.deal.number)?.tip(position)
 }
 
 // The way back is offered only where there's no tip, and ends at the latest position that has one.
@@ -112,7 +113,7 @@ spec fn is_true_answer(state: App) -> Bool {
 }
 
 spec fn was_answered(state: App, layout: game.Layout) -> Bool {
-  state.books.get(state.number) is some(book) and book.answered.has(layout)
+  state.books.get(state.deal.number) is some(book) and book.answered.has(layout)
 }
 
 // The position on the table counts once, and no other is added.

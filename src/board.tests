@@ -1,5 +1,5 @@
 // These read the columns off the screen after every key, and compare them with the position.
-import ./app { playing }
+import ./app { dealt, playing }
 import ./screens {
   Screen, Shot, Tour, counted_year, enter, goes_on, is_next_to_file, press, tall_window, up,
 }
@@ -142,7 +142,7 @@ fn marked_faces(screen: Screen) -> List<Text> {
 }
 
 test "◄ marks just the cards that Enter takes from their column, and they don't look lifted" {
-  var state = App.new(each(1, 590))
+  var state = dealt(each(1, 590))
   while not state.game.is_won() {
     before = copy state.game
     screen = Screen.of(press(edit state, "1t", (79, 22)))
@@ -159,7 +159,7 @@ test "◄ marks just the cards that Enter takes from their column, and they don'
 }
 
 test "the mark goes with its tip, and the way back has none" {
-  var state = App.new(20)
+  var state = dealt(20)
   expect marked_faces(Screen.of(press(edit state, "hhht"))) == ["♦ 1968"]
   expect marked_faces(Screen.of(press(edit state, each("\x1b", "2", "13t")))).is_empty()
 }

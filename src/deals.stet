@@ -9,6 +9,23 @@ const last_number = 999_999
 
 pub type DealNumber = Int where 1 <= it <= last_number
 
+// A numbered deal. It keeps the win that was found for it, so that its opening always has a tip.
+pub type Deal {
+  pub readonly number: DealNumber,
+  pub readonly opening: Game,
+  pub readonly win: List<Move>,
+}
+  claim can_be_won(@opening)
+  claim @opening == deal(@number)
+
+// A deal is shared by all the positions that are remembered from it.
+pub fn Deal.new(number: DealNumber) -> Frozen<Deal> {
+  claim result.number == number
+
+  (opening, win) = winnable_deal(number)
+  Frozen.of(Deal { number, opening, win })
+}
+
 pub fn random_number() -> DealNumber { 1 + Random.below(last_number) }
 
 // The same number always gives the same deal.

@@ -1,9 +1,9 @@
 import ./game { position }
 
 test "a deal holds the whole deck, and can be won" (number: DealNumber) {
-  (opening, moves) = winnable_deal(number)
-  var played = copy opening
-  for move in moves { played.play(move) }
+  found = Deal.new(number)
+  var played = copy found.opening
+  for move in found.win { played.play(move) }
   expect played.filed.size == 40 and Set.of(played.filed) == Set.of(cards.deck())
 }
 

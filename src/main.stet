@@ -7,7 +7,7 @@ import screen_io { ScreenIo }
 import terminal
 import extra/term_ui as ui
 import ./app { App }
-import ./deals { DealNumber }
+import ./deals { Deal, DealNumber }
 import ./view
 
 // A game of patience in which the years keep changing century.
@@ -35,7 +35,7 @@ fn run_on_screen(edit app: App) -> ui.Ending {
 
   match received {
     some(signal) => Signals.exit_with_signal(signal)  // This happens once main has returned.
-    none => Console.print("That was deal {app.number}.")
+    none => Console.print("That was deal {app.deal.number}.")
   }
 
   ending
@@ -43,7 +43,7 @@ fn run_on_screen(edit app: App) -> ui.Ending {
 
 fn main() -> u8 {
   options = cli.read<Options>("wrong_century") catch e { return cli.report(e) }
-  var app = App.new(options.deal else deals.random_number())
+  var app = App.new(Deal.new(options.deal else deals.random_number()))
   ending = run_on_screen(edit app) catch e {
     return io.report(1, "wrong_century: can't use the terminal: {e}")
   }

@@ -3,7 +3,7 @@
 import random
 import extra/term_ui as ui
 import extra/tui { Frame, Style }
-import ./app { App }
+import ./app { App, dealt }
 import ./cards { Card }
 import ./deals { DealNumber }
 import ./game { Game, Move }
@@ -88,7 +88,7 @@ pub fn Screen.text(self, left: Int, row: Int, width: Int) -> Text {
 pub data Shot { state: App, screen: Screen, earlier_cutoff: Int }
 
 fn shots(number: DealNumber, keys: [Text]) -> List<Shot> {
-  var state = App.new(number), taken = List<Shot>(), earlier_cutoff: Int = state.game.cutoff
+  var state = dealt(number), taken = List<Shot>(), earlier_cutoff: Int = state.game.cutoff
   for key in keys {
     before = state.game.cutoff
     screen = Screen.of(press(edit state, key, tall_window))

@@ -30,7 +30,7 @@ pub fn message(state: App) -> Text {
     return "Stuck: no more cards can be filed. Press t for the way back, or r to retry."
   }
 
-  report(state.notice, position, state.number)
+  report(state.notice, position, state.deal.number)
 }
 
 fn report(notice: Notice, position: Game, number: Int) -> Text {

@@ -72,7 +72,7 @@ test "a player who's stuck is told so" {
 test "Stuck goes with undo or a fresh start, and comes back if the fresh start is undone" {
   var state = playing(position("51 | 53 | 56 | 58", stock: "63 66 68 61"))
   state.play(:hold)
-  state.start(1)
+  state.start(state.deal)
   expect message(state).starts_with("Deal 1, from the start.")
   state.undo()
   expect message(state).starts_with("Stuck")

@@ -52,8 +52,9 @@ pub fn Book.study(edit self, position: Game) -> Bool {
 
 // Replays a win under the real rules, and then records it from its end. A position that has a tip
 // keeps it, so tips can't lead in a circle.
-fn Book.learn(edit self, start: Game, moves: [Move]) {
+pub fn Book.learn(edit self, start: Game, moves: [Move]) {
   claim @tip(start) is not none or start.is_won()
+  claim identical(@answered, old @answered)
 
   var route: List<Game> = [start]
   for at, move in moves {

@@ -4,7 +4,7 @@ import extra/term_ui as ui
 import extra/tui { Style }
 import ./app { App }
 import ./board
-import ./deals
+import ./deals { Deal }
 import ./game { column_count }
 import ./help
 import ./sidebar
@@ -87,7 +87,7 @@ fn title_bar(state: App) {
   ui.row(height: :fixed(2), () => {
     ui.label("The Wrong Century Patience", style: Style { bold: true })
     ui.spacer()
-    ui.label("Deal {state.number}{count}", style: Style { dim: true })
+    ui.label("Deal {state.deal.number}{count}", style: Style { dim: true })
   })
 }
 
@@ -140,8 +140,8 @@ fn play_keys(edit state: App) {
   if ui.is_pressed(:char('t')) { state.ask() }
   if ui.is_pressed(:enter) { state.accept() }
   if ui.is_pressed(:char('u')) { state.undo() }
-  if ui.is_pressed(:char('r')) { state.start(state.number) }
-  if ui.is_pressed(:char('n')) { state.start(deals.random_number()) }
+  if ui.is_pressed(:char('r')) { state.start(state.deal) }
+  if ui.is_pressed(:char('n')) { state.start(Deal.new(deals.random_number())) }
   if ui.is_pressed(:char('?')) { state.toggle_help() }
   if ui.is_pressed(:escape) { state.put_back() }
 }

@@ -1,5 +1,5 @@
 // A Session runs the view with no terminal.
-import ./app { playing }
+import ./app { dealt, playing }
 import ./cards
 import ./game { position }
 import ./screens {
@@ -38,7 +38,7 @@ fn act(edit state: App, key: Str) {
     "d" => state.play(:draw)
     "h" => state.play(:hold)
     "u" => state.undo()
-    "r" => state.start(state.number)
+    "r" => state.start(state.deal)
     "t" => state.ask()
     "\r" => state.accept()
     "\x1b" => state.put_back()
@@ -107,21 +107,21 @@ test "a rollover sends the oldest cards to the end of their file" {
 }
 
 test "r retries the deal and n starts another, and u brings back the game that was left" {
-  var state = App.new(1)
+  var state = dealt(1)
   _ = press(edit state, "dh")
   left = copy state.game
   _ = press(edit state, "1r")
   expect state.game == deals.deal(1) and state.hand is none
   _ = press(edit state, "n")
-  expect state.game == deals.deal(state.number)
+  expect state.game == deals.deal(state.deal.number)
   expect press(edit state, "uu").text().contains("Deal 1\n") and state.game == left
 }
 
 test "n gives a different deal each time, whose number is shown and is kept by r" {
-  var state = App.new(999_999), numbers = Set.of([999_999])
+  var state = dealt(999_999), numbers = Set.of([999_999])
   for _ in 0..5 {
     screen = press(edit state, "n").text()
-    number = state.number
+    number = state.deal.number
     expect numbers.add(number) and screen.contains("Deal {number}\n")
     expect press(edit state, "dr").text().contains("Deal {number}, from the start.")
     expect state.game == deals.deal(number)
@@ -170,21 +170,21 @@ test "after the window grows, the first press of ↓ scrolls" {
 }
 
 test "a window that's too small says so, and takes no moves that couldn't be seen" {
-  var state = App.new(1)
+  var state = dealt(1)
   expect press(edit state, "d", size: each((78, 24), (80, 21))).text().contains("79 by 22")
   expect state.game == deals.deal(1)
   expect press(edit state, "", size: (79, 22)).text().contains("dim in stock")
 }
 
 test "? shows all of the rules in the smallest window, and the game waits behind them" {
-  var state = App.new(1)
+  var state = dealt(1)
   screen = press(edit state, "?d", size: (79, 22)).text()
   expect help.page.lines().all(line => screen.contains(line)) and state.game == deals.deal(1)
   expect press(edit state, each("?", "\x1b")).text().contains("CUTOFF")
 }
 
 test "only q gets past the rules page or a window that's too small" {
-  var state = App.new(1)
+  var state = dealt(1)
   (opening_keys, size) = each(("d1?", (80, 24)), ("d1", (78, 24)), ("d1", (80, 21)))
   _ = press(edit state, opening_keys)
   before = copy state
@@ -207,7 +207,7 @@ fn quits(start: App, keys: Str, size: (Int, Int) = (80, 24)) -> Bool {
 }
 
 test "q quits at once if there's nothing to undo, or the game is won" {
-  expect quits(App.new(1), each("q", "duq", "1q", "12q", "?q"))
+  expect quits(dealt(1), each("q", "duq", "1q", "12q", "?q"))
   expect quits(playing(position("61 |||")), "fq")
 }
 
@@ -218,7 +218,7 @@ test "otherwise q asks, and y or Y quits" {
 }
 
 test "the key that withdraws the question doesn't make its move, and y alone does nothing" {
-  var session = ui.Session.new((80, 24)), state = App.new(1)
+  var session = ui.Session.new((80, 24)), state = dealt(1)
   expect press_in(edit session, edit state, "dq").text().lines()[22] == asked
   screen = press_in(edit session, edit state, "d").text()
   expect state.game.cutoff == 1970 and screen.contains("DRAWS  6")
@@ -229,7 +229,7 @@ test "the key that withdraws the question doesn't make its move, and y alone doe
 }
 
 test "Esc withdraws the question, and leaves the cards lifted" {
-  var state = App.new(1)
+  var state = dealt(1)
   expect press(edit state, "d3q\x1b").text().contains("\n1 card lifted.")
   faces = faces_on_screen(press(edit state, "4").text(), 3)
   expect faces.last_items(2).join(" ") == "♠ 2061 ♠ 2031"
@@ -267,13 +267,13 @@ test "after q, any key but y leaves the game and the screen just as they were" {
 }
 
 test "a pasted y isn't an answer" {
-  var session = ui.Session.new((80, 24)), state = App.new(1)
+  var session = ui.Session.new((80, 24)), state = dealt(1)
   expect press_in(edit session, edit state, "dq\x1b[200~y\x1b[201~").text().contains(asked)
   expect not session.has_quit()
 }
 
 test "the question takes the place of the status line's message, and of nothing else" {
-  var state = App.new(1)
+  var state = dealt(1)
   before = Screen.of(press(edit state, each("d", "d3", "d12")))
   asking = Screen.of(press(edit state, "q"))
   expect asking.text(0, 22, 80).trim_end() == asked and asking.rows[22][0].style.color == :usual
@@ -281,14 +281,14 @@ test "the question takes the place of the status line's message, and of nothing 
 }
 
 test "the question fits below the rules, which are still open after Esc" {
-  var state = App.new(1)
+  var state = dealt(1)
   rules = press(edit state, "d?", size: (79, 22)).text()
   expect press(edit state, "q", size: (79, 22)).text().trim_end() == "{help.page}\n{asked}"
   expect press(edit state, "\x1b", size: (79, 22)).text() == rules
 }
 
 test "resizing leaves the question standing, and a small window shows as much of it as fits" {
-  var session = ui.Session.new((80, 24)), state = App.new(1)
+  var session = ui.Session.new((80, 24)), state = dealt(1)
   _ = press_in(edit session, edit state, each("dq", "d?q"))
   for size in [(70, 10), (61, 1), (20, 4), (200, 60), (79, 22)] {
     session.resize(size)
@@ -306,7 +306,7 @@ const stuck = "Stuck: no more cards can be filed. Press t for the way back, or r
 test "a real game's dead end of 3,089 positions is announced, before and after the question" {
   keys = "34 13 14 13 h 13 23 d 14 23 4v2 24 h 42 4v3 34 2v1 12 h 24 2vv4 4v2 24 4vvv2 24"
     + " d 41 13 d 32 d 24 21 24"
-  var state = App.new(19635)
+  var state = dealt(19635)
   expect press(edit state, keys.replace("v", down)).text().lines()[22] == stuck
   expect press(edit state, "q").text().lines()[22] == asked
   expect press(edit state, "u").text().lines()[22] == stuck
@@ -337,7 +337,7 @@ fn expect_true_faces(screen: Str, shown: game.Game) {
 
 test "a deal can be won by keys, with every card showing its year" (number: deals.DealNumber) {
   set_time_limit(120s)
-  var state = App.new(number), expected = deals.deal(number)
+  var state = dealt(number), expected = deals.deal(number)
   for move in solver.solve(state.game) else panic("every deal is solved") {
     screen = press(edit state, keys_for(expected, move).join(""), tall_window).text()
     expected.play(move)
@@ -374,7 +374,7 @@ test "whatever keys are pressed, each card shows its year and no message is cut"
     down,
     "\x1b",
   ]
-  var state = App.new(1)
+  var state = dealt(1)
   for choice in choices {
     screen = press(edit state, keys[choice % keys.size], tall_window).text()
     expect_true_faces(screen, state.game)
@@ -412,7 +412,7 @@ fn move_in(tip: Str, shown: game.Game) -> game.Move {
 }
 
 test "t and Enter in turn win a deal, by the moves that the tips name" {
-  var state = App.new(each(1, 19635, 999_999)), seen = Set<([List<cards.Card>; 4], Int)>()
+  var state = dealt(each(1, 19635, 999_999)), seen = Set<([List<cards.Card>; 4], Int)>()
   while state.game.filed.size < 40 {
     expect seen.add((state.game.columns, state.game.stock.size))
     move = move_in(status_after(edit state, "t"), state.game)
@@ -421,7 +421,7 @@ test "t and Enter in turn win a deal, by the moves that the tips name" {
     expect press(edit state, enter).text() == screen and state == by_hand
   }
 
-  expect title_after(edit state, "") == "Deal {state.number}, {seen.size} tips"
+  expect title_after(edit state, "") == "Deal {state.deal.number}, {seen.size} tips"
   won = copy state
   for key in ["t", enter] {
     expect status_after(edit state, key).starts_with("The whole deck is filed") and state == won
@@ -429,7 +429,7 @@ test "t and Enter in turn win a deal, by the moves that the tips name" {
 }
 
 test "Enter plays a tip once, and after u the same tip is given" {
-  var state = App.new(20)
+  var state = dealt(20)
   expect status_after(edit state, "hhht") == only_good_move
   faces = faces_on_screen(press(edit state, enter).text(), 3)
   expect faces.last_items(2).join(" ") == "♦ 2008 ♦ 1968"
@@ -440,7 +440,7 @@ test "Enter plays a tip once, and after u the same tip is given" {
 }
 
 test "Enter moves just the cards that the tip names, even if more would fit" {
-  var state = App.new(590)
+  var state = dealt(590)
   expect status_after(edit state, "t{enter}t{enter}t")
     == "Tip: move 1 card from column 3 to column 1. Press Enter to play it."
   before = copy state.game
@@ -450,7 +450,7 @@ test "Enter moves just the cards that the tip names, even if more would fit" {
 }
 
 test "t puts lifted cards back, and a draw by Enter reports its rollover" {
-  var state = App.new(33)
+  var state = dealt(33)
   expect status_after(edit state, "dddd1t") == "Tip: draw. Press Enter to play it."
   expect state.hand is none
   expect status_after(edit state, enter).starts_with("2030–2049 rolled over to 2130–2149.")
@@ -458,7 +458,7 @@ test "t puts lifted cards back, and a draw by Enter reports its rollover" {
 }
 
 test "the question and the rules page leave a tip standing, and don't pass on t or Enter" {
-  var session = ui.Session.new((79, 22)), state = App.new(20)
+  var session = ui.Session.new((79, 22)), state = dealt(20)
   screen = Screen.of(press_in(edit session, edit state, "hhht"))
   before = copy state
   for keys in ["q{enter}", "?{enter}t\x1b"] {
@@ -470,7 +470,7 @@ test "the question and the rules page leave a tip standing, and don't pass on t 
 }
 
 test "a refused move withdraws a tip" {
-  var state = App.new(20)
+  var state = dealt(20)
   expect status_after(edit state, "hhhth{enter}") == "You have no holds left."
   expect state.game == after(deals.deal(20), "hhh")
 }
@@ -480,7 +480,7 @@ fn offer(moves: Str) -> Text {
 }
 
 test "after a losing move, t offers to undo it, and then gives a tip" {
-  var state = App.new(20)
+  var state = dealt(20)
   expect status_after(edit state, "hhh13t") == offer("1 move") and state.game.draws_left() == 4
   expect faces_on_screen(press(edit state, enter).text(), 0).last() == "♣ 1966"
   expect status_after(edit state, "t") == only_good_move
@@ -488,7 +488,7 @@ test "after a losing move, t offers to undo it, and then gives a tip" {
 }
 
 test "Stuck gives way to the way back, which is the same as pressing u that often" {
-  var state = App.new(15)
+  var state = dealt(15)
   expect status_after(edit state, "ddddddd") == stuck
   expect status_after(edit state, "t") == offer("3 moves")
   var by_hand = copy state
@@ -501,7 +501,7 @@ test "Stuck gives way to the way back, which is the same as pressing u that ofte
 }
 
 test "the way back stops at a win that the dealer's own solver misses" {
-  var state = App.new(1)
+  var state = dealt(1)
   expect status_after(edit state, "dddddddt") == offer("2 moves")
   expect status_after(edit state, "{enter}t").starts_with("Tip: ") and state.game.cutoff == 2050
   expect solver.solve(state.game) is none
@@ -514,15 +514,15 @@ test "the way back stops at a win that the dealer's own solver misses" {
 }
 
 test "the way back stays on this side of a retry or a new deal" {
-  var state = App.new(each(15, 20))
+  var state = dealt(each(15, 20))
   _ = press(edit state, "tdddddddt")
-  state.start(15)
+  state.start(Deal.new(15))
   expect status_after(edit state, "t").starts_with("Tip: ")
   expect status_after(edit state, "dddddddt") == offer("3 moves")
 }
 
 test "scrolling, resizing, the rules and the question leave either answer standing" {
-  var session = ui.Session.new((80, 24)), state = App.new(20)
+  var session = ui.Session.new((80, 24)), state = dealt(20)
   screen = Screen.of(press_in(edit session, edit state, each("hhht", "hhh13t")))
   for keys in [up, down, "??", "qx", "x", "t"] {
     expect Screen.of(press_in(edit session, edit state, keys)) == screen
@@ -535,7 +535,7 @@ test "scrolling, resizing, the rules and the question leave either answer standi
 }
 
 test "Esc, lifting, any move, u, r and n withdraw either answer, and Enter then does nothing" {
-  var state = App.new(20)
+  var state = dealt(20)
   _ = press(edit state, each("hhht", "hhh13t"))
   keys = each("\x1b", "1", "11", "12", "24", "f", "d", "h", "u", "r", "n", "du", "ru", "nu")
   expect not status_after(edit state, keys).contains("Enter")
@@ -545,30 +545,30 @@ test "Esc, lifting, any move, u, r and n withdraw either answer, and Enter then 
 }
 
 test "each deal keeps its own count of tips, through a retry, a new deal and undo" {
-  var state = App.new(20)
+  var state = dealt(20)
   expect title_after(edit state, "hhh") == "Deal 20"
   expect title_after(edit state, "t") == "Deal 20, 1 tip"
   expect title_after(edit state, "r") == "Deal 20, 1 tip"
   fresh = title_after(edit state, "n")
-  expect fresh == "Deal {state.number}" and title_after(edit state, "u") == "Deal 20, 1 tip"
-  state.start(15)
+  expect fresh == "Deal {state.deal.number}" and title_after(edit state, "u") == "Deal 20, 1 tip"
+  state.start(Deal.new(15))
   expect title_after(edit state, "tdt") == "Deal 15, 2 tips"
   expect title_after(edit state, "uu") == "Deal 20, 1 tip"
-  state.start(15)
+  state.start(Deal.new(15))
   expect title_after(edit state, "") == "Deal 15, 2 tips"
 }
 
 test "a position counts once however it was reached, and those that t looks back through don't" {
   var state = playing(position("61 | 63 | 66 |"))
   expect title_after(edit state, "1f 2f tt uu 2f 1f t 31 13 t") == "Deal 1, 1 tip"
-  state.start(15)
+  state.start(Deal.new(15))
   expect title_after(edit state, "dddddddtt{enter}") == "Deal 15, 1 tip"
   expect title_after(edit state, "r dht r hdt") == "Deal 15, 2 tips"
   expect title_after(edit state, "r hht") == "Deal 15, 3 tips"
 }
 
 test "the key line and the rules tell of t in the smallest window" {
-  var state = App.new(1)
+  var state = dealt(1)
   expect press(edit state, "", size: (79, 22)).text().lines()[21]
     == "1-4 move  f file  d draw  h hold  t tip  u undo  r retry  n new  ? help  q quit"
   rules = press(edit state, "d?q", size: (79, 22)).text()
