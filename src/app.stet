@@ -73,6 +73,14 @@ pub type App {
     comes_after(@history, at, @history[at].deal, @history[at].game)
   }
 
+  // Every position, whether on the table or remembered, is from a deal with the holds asked for.
+  claim @game.holds_at_start == @holds()
+  claim every before in @history {
+    before.game.holds_at_start == @holds() and before.deal.opening.holds_at_start == @holds()
+  }
+
+  claim every method { @holds() == (old self).holds() }
+
   // Only asking changes the tips that are known, or their count.
   claim every method except [ask] { identical(@books, old @books) }
 
@@ -93,6 +101,9 @@ pub fn App.new(deal: Frozen<Deal>) -> App {
 
   App { deal, game: deal.opening, is_stuck: solver.is_dead_end(deal.opening) }
 }
+
+// How many holds each deal begins with.
+pub fn App.holds(self) -> game.Holds { @deal.opening.holds_at_start }
 
 // Lifts this column's run, or places the lifted cards on it.
 pub fn App.choose(edit self, column: Column) {
@@ -221,6 +232,7 @@ pub fn App.play(edit self, move: Move) {
 
 // Starts a deal from its beginning. This can be undone too, so a slip of the finger loses nothing.
 pub fn App.start(edit self, deal: Frozen<Deal>) {
+  proved require deal.opening.holds_at_start == @holds()
   claim @deal == deal and @game == deal.opening and @hand is none
   claim is_remembered(old self, self)
 

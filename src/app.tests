@@ -1,9 +1,10 @@
 import random
+import ./deals { numbered }
 
-pub fn dealt(number: DealNumber) -> App { App.new(Deal.new(number)) }
+pub fn dealt(number: DealNumber, holds: game.Holds = 3) -> App { App.new(numbered(number, holds)) }
 
 pub fn playing(position: Game) -> App {
-  App { deal: Deal.new(1), game: position, is_stuck: solver.is_dead_end(position) }
+  App { deal: numbered(1), game: position, is_stuck: solver.is_dead_end(position) }
 }
 
 test "undo takes back each move in turn, with its cutoff and its hold" (moves: List<Move>) {
@@ -28,7 +29,7 @@ test "undo goes back through a long sitting, with its retries and new deals" {
     earlier.push((state.deal.number, state.game))
     match step % 12 {
       3 => state.start(state.deal)
-      11 => state.start(Deal.new(state.deal.number + 1))
+      11 => state.start(numbered(state.deal.number + 1))
       1 | 5 => state.play(:hold)
       else => state.play(:draw)
     }

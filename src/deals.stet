@@ -1,11 +1,15 @@
 // Numbered deals, all of which can be won.
 import random
 import ./cards
-import ./game { Game, Move, Route, can_be_won }
+import ./game { Game, Holds, Move, Route, can_be_won }
 import ./solver
 
 // Short enough to read out to a friend.
 const last_number = 999_999
+
+// How hard to look for a win before a deal that the player named is refused. This takes about a
+// second, and hundreds of megabytes.
+const opening_positions = 200_000
 
 pub type DealNumber = Int where 1 <= it <= last_number
 
@@ -16,17 +20,39 @@ pub type Deal {
   pub readonly win: List<Move>,
 }
   claim can_be_won(@opening)
-  claim @opening == deal(@number)
+  claim @opening.filed.is_empty() and @opening.cutoff == 1950
+  claim @opening.holds_left == @opening.holds_at_start
 
-// A deal is shared by all the positions that are remembered from it.
-pub fn Deal.new(number: DealNumber) -> Frozen<Deal> {
-  claim result.number == number
+  // A number never stands for different cards.
+  claim @opening.columns == deal(@number).columns and @opening.stock == deal(@number).stock
 
-  (opening, win) = winnable_deal(number)
+// The shuffles are chosen for three holds, and some can't be won with fewer. Returns none if no
+// win is found by the quick solver, or by a search of `limit` positions.
+pub fn Deal.find(
+  number: DealNumber,
+  holds: Holds,
+  limit: Size = opening_positions,
+) -> Frozen<Deal>? {
+  claim if result is some(found) { found.number == number and found.opening.holds_left == holds }
+  claim if holds == 3 { result is not none }
+
+  (full, full_win) = winnable_deal(number)
+  opening = full.with_holds(holds)
+  if wins(opening, full_win) { return Frozen.of(Deal { number, opening, win: full_win }) }
+
+  win = try solver.find_win(opening, limit)
+  if not wins(opening, win) { panic("the solver's moves don't win") }
   Frozen.of(Deal { number, opening, win })
 }
 
-pub fn random_number() -> DealNumber { 1 + Random.below(last_number) }
+// Drawing another number is quicker than searching, so this goes by the quick solver alone.
+pub fn Deal.random(holds: Holds) -> Frozen<Deal> {
+  claim result.opening.holds_left == holds
+
+  loop {
+    if Deal.find(1 + Random.below(last_number), holds, limit: 0) is some(found) { return found }
+  }
+}
 
 // The same number always gives the same deal.
 pub fn deal(number: DealNumber) -> Game {

@@ -1,7 +1,11 @@
 import ./game { position }
 
+pub fn numbered(number: DealNumber, holds: Holds = 3) -> Frozen<Deal> {
+  Deal.find(number, holds) else panic("no win was found")
+}
+
 test "a deal holds the whole deck, and can be won" (number: DealNumber) {
-  found = Deal.new(number)
+  found = numbered(number)
   var played = copy found.opening
   for move in found.win { played.play(move) }
   expect played.filed.size == 40 and Set.of(played.filed) == Set.of(cards.deck())
@@ -18,4 +22,18 @@ test "a number keeps its deal" {
   expect deal(1)
     == position("41 33 58 | 28 88 81 | 38 68 71 | 01 08 98", stock: stock, cutoff: 1950)
   expect deal(2) != deal(1)
+}
+
+test "a random deal has its number's cards, and can be won with the holds that were asked for" {
+  set_time_limit(120s)
+  holds = each(0..=3)
+  for _ in 0..50 {
+    found = Deal.random(holds)
+    full = deal(found.number)
+    var played = copy found.opening
+    expect played.columns == full.columns and played.stock == full.stock
+    expect played.holds_left == holds and found.win.count(move => move is :hold) <= holds
+    for move in found.win { played.play(move) }
+    expect played.filed.size == 40
+  }
 }

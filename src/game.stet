@@ -66,6 +66,13 @@ pub fn Game.new(order: [Card], holds: Holds = max_holds) -> Game {
   }
 }
 
+// The same opening, with another number of holds.
+pub fn Game.with_holds(self, holds: Holds) -> Game {
+  require @holds_left == @holds_at_start
+
+  Game { ..self, holds_at_start: holds, holds_left: holds }
+}
+
 // All that matters of a game. The filed cards are the rest of the deck, in whatever order.
 pub data Layout {
   columns: [List<Card>; column_count],

@@ -1,4 +1,4 @@
-// wrong_century [DEAL]
+// wrong_century [--holds N] [DEAL]
 //
 // Plays patience on the terminal until the player quits.
 import cli
@@ -8,14 +8,16 @@ import terminal
 import extra/term_ui as ui
 import ./app { App }
 import ./deals { Deal, DealNumber }
+import ./game { Holds, max_holds }
 import ./view
 
 // A game of patience in which the years keep changing century.
 data Options {
-  deal: DealNumber?,  // a number from 1 to 999999, in place of a random deal
+  deal: DealNumber?,         // a number from 1 to 999999, in place of a random deal
+  holds: Holds = max_holds,  // how many holds each deal begins with
 }
 
-Options is cli.Cli { deal as "DEAL" }
+Options is cli.Cli { deal as "DEAL", holds as "--holds N" }
 
 // How long the program has to finish after a signal such as SIGTERM.
 const time_to_stop = 5s
@@ -35,15 +37,32 @@ fn run_on_screen(edit app: App) -> ui.Ending {
 
   match received {
     some(signal) => Signals.exit_with_signal(signal)  // This happens once main has returned.
-    none => Console.print("That was deal {app.deal.number}.")
+    none => Console.print(farewell(app))
   }
 
   ending
 }
 
+fn farewell(app: App) -> Text {
+  if app.holds() == max_holds { return "That was deal {app.deal.number}." }
+  "That was deal {app.deal.number}, with {app.holds().with_noun("hold", "holds")}."
+}
+
+fn refuse(number: DealNumber, holds: Holds) -> u8 {
+  io.report(
+    2,
+    "wrong_century: no win found for deal {number} with --holds {holds}. Try more holds, or another deal.",
+  )
+}
+
 fn main() -> u8 {
   options = cli.read<Options>("wrong_century") catch e { return cli.report(e) }
-  var app = App.new(Deal.new(options.deal else deals.random_number()))
+  deal = match options.deal {
+    none => Deal.random(options.holds)
+    some(number) => Deal.find(number, options.holds) else return refuse(number, options.holds)
+  }
+
+  var app = App.new(deal)
   ending = run_on_screen(edit app) catch e {
     return io.report(1, "wrong_century: can't use the terminal: {e}")
   }

@@ -186,3 +186,53 @@ test "with more colors, the suits have their hues from the palette of 256" {
   Env.vars[name] = value
   expect_suit_colors([:numbered(33), :numbered(197), :numbered(35), :numbered(172)])
 }
+
+fn set_arguments(line: Str) { Env.arguments = line.words().map(word => copy word) }
+
+test "with fewer than three holds, the parting line says how many the deal began with" {
+  run_as_written()
+  (arguments, keys, expected) = each(
+    ("--holds 1 20", "hhuq", "That was deal 20, with 1 hold.\n"),
+    ("20 --holds 2", "hhrnuuqy", "That was deal 20, with 2 holds.\n"),
+    ("--holds 3 20", "hhhtqy", "That was deal 20.\n"),
+  )
+  set_arguments(arguments)
+  Stdin.after(1s, keys)
+  expect main() == 0 and parting_line() == expected
+}
+
+test "with no holds, Ctrl-C says so too" {
+  run_as_written()
+  set_arguments("--holds 0 1")
+  Stdin.after(1s, "hddddddd\x03")
+  expect main() == 130 and parting_line() == "That was deal 1, with 0 holds.\n"
+}
+
+test "--holds applies to a random deal" {
+  run_as_written()
+  set_arguments("--holds 1")
+  Stdin.after(1s, "q")
+  expect main() == 0 and last_screen().text().contains("HOLDS  1 ●\n")
+  expect parting_line() == "That was deal {deal_on_screen()}, with 1 hold.\n"
+}
+
+test "a bad or missing number of holds exits with 2, and no game starts" {
+  set_arguments(each("--holds 4 20", "--holds -1 20", "--holds two 20", "20 --holds", "--holds 20"))
+  expect main() == 2 and Stdout.out.is_empty()
+  expect Log.lines[0].starts_with("wrong_century: ") and Log.lines[0].contains("--holds")
+}
+
+test "a deal that can't be won with so few holds is refused, and no game starts" {
+  holds = each(0..=2)
+  set_arguments("--holds {holds} 8511")
+  expect main() == 2 and Stdout.out.is_empty()
+  expect Log.lines == [
+    "wrong_century: no win found for deal 8511 with --holds {holds}. Try more holds, or another deal.",
+  ]
+}
+
+test "--help tells of --holds" {
+  var help = List<LogLine>()
+  _ = cli.parse<Options>("wrong_century", ["--help"]) catch e { help = e.help }
+  expect help.any(line => "{line}".contains("--holds N  how many holds each deal begins with"))
+}

@@ -66,14 +66,14 @@ fn explore(take starts: List<Line>) -> List<Line> {
 
 fn is_tidier(a: Line, b: Line) -> Bool { a.clutter < b.clutter }
 
-// This is true of every deal's opening.
+// This is true of every deal's opening, with three holds.
 pub spec fn is_solved(start: Game) -> Bool { solve(start) is not none }
 
 // Looks harder than `solve`.
-pub fn find_win(start: Game) -> List<Move>? {
+pub fn find_win(start: Game, limit: Size = tip_positions) -> List<Move>? {
   claim if is_solved(start) { result is not none }
 
-  solve(start) else search(start, tip_positions)
+  solve(start) else search(start, limit)
 }
 
 // The positions of a search that have the same number of draws left.

@@ -141,7 +141,7 @@ fn play_keys(edit state: App) {
   if ui.is_pressed(:enter) { state.accept() }
   if ui.is_pressed(:char('u')) { state.undo() }
   if ui.is_pressed(:char('r')) { state.start(state.deal) }
-  if ui.is_pressed(:char('n')) { state.start(Deal.new(deals.random_number())) }
+  if ui.is_pressed(:char('n')) { state.start(Deal.random(state.holds())) }
   if ui.is_pressed(:char('?')) { state.toggle_help() }
   if ui.is_pressed(:escape) { state.put_back() }
 }

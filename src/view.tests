@@ -516,7 +516,7 @@ test "the way back stops at a win that the dealer's own solver misses" {
 test "the way back stays on this side of a retry or a new deal" {
   var state = dealt(each(15, 20))
   _ = press(edit state, "tdddddddt")
-  state.start(Deal.new(15))
+  state.start(deals.numbered(15))
   expect status_after(edit state, "t").starts_with("Tip: ")
   expect status_after(edit state, "dddddddt") == offer("3 moves")
 }
@@ -551,17 +551,17 @@ test "each deal keeps its own count of tips, through a retry, a new deal and und
   expect title_after(edit state, "r") == "Deal 20, 1 tip"
   fresh = title_after(edit state, "n")
   expect fresh == "Deal {state.deal.number}" and title_after(edit state, "u") == "Deal 20, 1 tip"
-  state.start(Deal.new(15))
+  state.start(deals.numbered(15))
   expect title_after(edit state, "tdt") == "Deal 15, 2 tips"
   expect title_after(edit state, "uu") == "Deal 20, 1 tip"
-  state.start(Deal.new(15))
+  state.start(deals.numbered(15))
   expect title_after(edit state, "") == "Deal 15, 2 tips"
 }
 
 test "a position counts once however it was reached, and those that t looks back through don't" {
   var state = playing(position("61 | 63 | 66 |"))
   expect title_after(edit state, "1f 2f tt uu 2f 1f t 31 13 t") == "Deal 1, 1 tip"
-  state.start(Deal.new(15))
+  state.start(deals.numbered(15))
   expect title_after(edit state, "dddddddtt{enter}") == "Deal 15, 1 tip"
   expect title_after(edit state, "r dht r hdt") == "Deal 15, 2 tips"
   expect title_after(edit state, "r hht") == "Deal 15, 3 tips"
