@@ -62,7 +62,7 @@ fn small_window(state: App) {
 }
 
 fn rules_page(state: App) {
-  ui.text(help.page)
+  ui.text(help.page(state.holds()))
   if state.asks_to_quit { question() }
 }
 

@@ -179,7 +179,7 @@ test "a window that's too small says so, and takes no moves that couldn't be see
 test "? shows all of the rules in the smallest window, and the game waits behind them" {
   var state = dealt(1)
   screen = press(edit state, "?d", size: (79, 22)).text()
-  expect help.page.lines().all(line => screen.contains(line)) and state.game == deals.deal(1)
+  expect help.page(3).lines().all(line => screen.contains(line)) and state.game == deals.deal(1)
   expect press(edit state, each("?", "\x1b")).text().contains("CUTOFF")
 }
 
@@ -283,7 +283,7 @@ test "the question takes the place of the status line's message, and of nothing 
 test "the question fits below the rules, which are still open after Esc" {
   var state = dealt(1)
   rules = press(edit state, "d?", size: (79, 22)).text()
-  expect press(edit state, "q", size: (79, 22)).text().trim_end() == "{help.page}\n{asked}"
+  expect press(edit state, "q", size: (79, 22)).text().trim_end() == "{help.page(3)}\n{asked}"
   expect press(edit state, "\x1b", size: (79, 22)).text() == rules
 }
 
@@ -573,4 +573,17 @@ test "the key line and the rules tell of t in the smallest window" {
     == "1-4 move  f file  d draw  h hold  t tip  u undo  r retry  n new  ? help  q quit"
   rules = press(edit state, "d?q", size: (79, 22)).text()
   expect rules.contains("\nt      get a tip") and rules.lines()[21] == asked
+}
+
+test "the rules page gives the number of holds, and its other lines stay the same" {
+  (holds, rule) = each(
+    (3, "HOLD   Three times a deal, you can draw without moving the cutoff."),
+    (2, "HOLD   Twice a deal, you can draw without moving the cutoff."),
+    (1, "HOLD   Once a deal, you can draw without moving the cutoff."),
+    (0, "HOLD   You're playing without holds, so every draw moves the cutoff."),
+  )
+  var usual = dealt(20), state = dealt(20, holds)
+  usual_page = press(edit usual, "?", size: (79, 22)).text()
+  expect press(edit state, "?", size: (79, 22)).text()
+    == usual_page.replace(usual_page.lines()[12], rule)
 }
