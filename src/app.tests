@@ -58,11 +58,8 @@ fn play_carelessly(edit state: App, edit rng: random.Rng) {
   }
 }
 
-test "after careless play, asking costs nothing, and the answers lead to a win" (
-  number: DealNumber,
-) {
-  set_time_limit(120s)
-  var state = dealt(number), rng = random.new(number)
+fn expect_rescue_from_careless_play(deal: Frozen<Deal>) {
+  var state = App.new(deal), rng = random.new(deal.number)
   for _ in 0..2 {
     play_carelessly(edit state, edit rng)
     before = copy state
@@ -73,7 +70,7 @@ test "after careless play, asking costs nothing, and the answers lead to a win" 
   if state.notice is :way_back(moves) {
     var by_hand = copy state
     for _ in 0..moves {
-      expect by_hand.game != deals.deal(number)
+      expect by_hand.game != deal.opening
       by_hand.undo()
     }
 
@@ -87,4 +84,17 @@ test "after careless play, asking costs nothing, and the answers lead to a win" 
     expect state.notice is :tip(_) and seen.add((state.game.columns, state.game.stock.size))
     state.accept()
   }
+}
+
+test "after careless play, asking costs nothing, and the answers lead to a win" (
+  number: DealNumber,
+) {
+  set_time_limit(120s)
+  expect_rescue_from_careless_play(numbered(number))
+}
+
+test "the answers lead to a win with fewer holds too" {
+  set_time_limit(120s)
+  holds = each(0..=2)
+  for _ in 0..8 { expect_rescue_from_careless_play(Deal.random(holds)) }
 }

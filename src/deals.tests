@@ -37,3 +37,9 @@ test "a random deal has its number's cards, and can be won with the holds that w
     expect played.filed.size == 40
   }
 }
+
+test "a named deal isn't refused just because its win takes a long search" {
+  set_time_limit(120s)
+  found = numbered(1054, holds: 0)  // This takes over 100,000 positions.
+  expect wins(found.opening, found.win) and not found.win.has(:hold)
+}
