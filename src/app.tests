@@ -3,8 +3,10 @@ import ./deals { numbered }
 
 pub fn dealt(number: DealNumber, holds: game.Holds = 3) -> App { App.new(numbered(number, holds)) }
 
+const first_deal = numbered(1).value
+
 pub fn playing(position: Game) -> App {
-  App { deal: numbered(1), game: position, is_stuck: solver.is_dead_end(position) }
+  App { deal: Frozen.of(first_deal), game: position, is_stuck: solver.is_dead_end(position) }
 }
 
 test "undo takes back each move in turn, with its cutoff and its hold" (moves: List<Move>) {
