@@ -1,8 +1,7 @@
 // Wins deal 1 in the built program, PROGRAM, on a terminal of its own. Then it retries the deal,
-// loses it, and wins by the way back and the tips.
+// loses it, and wins by the way back and the tips. Last, it wins a hard deal with no holds.
 import exec
 import net
-import settings
 import tasks
 import extra/tui
 
@@ -26,8 +25,7 @@ fn wait_for(terminal: net.Conn, edit screen: tui.Pane, text: Str) {
   }
 }
 
-fn main() {
-  program = settings.program("PROGRAM") else panic("PROGRAM isn't set")
+fn run_game<E>(command: Command, play: fn(net.Conn, edit tui.Pane) fails E) {
   options = exec.Start {
     input: :terminal,
     output: :terminal,
@@ -36,9 +34,17 @@ fn main() {
     input_permit: exec.any_input(),
   }
 
-  :started(child) = exec.start("{program} 1", options) else panic("it didn't start")
+  :started(child) = exec.start(command, options) else panic("it didn't start")
   terminal = Exec.stream(child, :input) else panic("it has no terminal")
   var screen = tui.Pane.new(80, 24, 0)
+  play(terminal, edit screen)
+
+  // Read to the end, since it can't end while the terminal's buffer is full.
+  while tasks.limit_waits(10s, () => terminal.next()) is not none {}
+  if not exec.wait_for_end(child) is :exited(0) { panic("it didn't end cleanly") }
+}
+
+fn win_twice(terminal: net.Conn, edit screen: tui.Pane) {
   wait_for(terminal, edit screen, "♦ 1958")
   terminal.add("d".bytes)
   wait_for(terminal, edit screen, "♦ 2058")
@@ -52,8 +58,25 @@ fn main() {
   wait_for(terminal, edit screen, "The whole deck is filed")
   terminal.add("q".bytes)
   wait_for(terminal, edit screen, "That was deal 1.")
+}
 
-  // Read to the end, since it can't end while the terminal's buffer is full.
-  while tasks.limit_waits(10s, () => terminal.next()) is not none {}
-  if not exec.wait_for_end(child) is :exited(0) { panic("it didn't end cleanly") }
+fn win_without_holds(terminal: net.Conn, edit screen: tui.Pane) {
+  wait_for(terminal, edit screen, "HOLDS  0\n")
+  terminal.add("h".bytes)
+  wait_for(terminal, edit screen, "You have no holds left.")
+  terminal.add("nurdddddddt".bytes)
+  wait_for(terminal, edit screen, "Press Enter to undo")
+  terminal.add("\rt".repeat(300).bytes)
+  wait_for(terminal, edit screen, "The whole deck is filed, in 2090, with 0 holds to spare.")
+  terminal.add("q".bytes)
+  wait_for(terminal, edit screen, "That was deal 949, with 0 holds.")
+}
+
+fn main() {
+  program = Env.get("PROGRAM") else panic("PROGRAM isn't set")
+  run_game("{program} 1", (terminal, edit screen) => win_twice(terminal, edit screen))
+  run_game(
+    "{program} --holds 0 949",
+    (terminal, edit screen) => win_without_holds(terminal, edit screen),
+  )
 }
