@@ -13,8 +13,9 @@ the newest, right where they lie.
 
 ## Running it
     stet build
-    tmp/main        # a random deal
-    tmp/main 1      # deal 1, which is the same every time; they go up to 999999
+    tmp/main                # a random deal
+    tmp/main 1              # deal 1, which is the same every time; they go up to 999999
+    tmp/main --holds 2 1    # the same cards, with two holds in place of three
 
 It needs a terminal of at least 79 by 22. When you leave, it prints a line such as "That was deal
 19635.", so that you can try a random deal again. Nothing is saved.
@@ -53,6 +54,20 @@ there are. The title bar counts the positions of this deal where t has answered.
 | q | Quit. If the game is unfinished and has something to undo, it asks: y quits, and any other key plays on |
 | Ctrl-C | Quit without asking |
 
+## Playing with fewer holds
+`--holds N` begins each deal with 0, 1, 2 or 3 holds, through retries and new deals, until you quit. It
+goes before or after the deal's number, or without one. A number has the same cards whatever the
+holds, and the tips keep to your limit.
+
+Every deal can be won with three holds, but some can't with fewer. A random deal is always one that
+can. If you name a deal, the game looks for a win in up to 200,000 positions. If it finds none, it
+says so and exits with 2:
+
+    wrong_century: no win found for deal 8511 with --holds 0. Try more holds, or another deal.
+
+Of the first 10,000 deals, that refuses 11 with two holds, 48 with one and 280 with none. Some of those
+do have a win, which takes a longer search.
+
 ## What's proved
 - **Years.** A card's year is the one year that ends in its two digits and falls in the hundred years
   from the cutoff. No two cards share a year. A card that rolls over jumps exactly a century, past
@@ -64,7 +79,9 @@ there are. The title bar counts the positions of this deal where t has answered.
   cut down a card at a time, and placing moves as many of those cards as fit. Filing takes the lifted
   column's last card, or else the leftmost that can be filed.
 - **Draws.** A rollover never moves a card: after a draw, each column is as it was, with one card
-  added. Each draw costs either 20 years or one of the three holds.
+  added. Each draw costs either 20 years or one of the deal's holds.
+- **Holds.** A deal begins with just the holds that were asked for, and no move, tip, undo, retry or
+  new deal gives more than that. Its opening columns and its stock are the same as with three.
 - **The deck.** Each of the 40 cards is always in just one place, and there's no other card. The game
   is won, and the status line says so, exactly when all 40 are filed.
 - **Undo.** Apart from undo, the way back, a retry and a new deal, the game changes only by a legal
@@ -93,10 +110,12 @@ there are. The title bar counts the positions of this deal where t has answered.
 The proofs stop at the player's actions and at the status line's verdicts. They don't cover the
 keyboard or the drawing, and they don't rule out a panic or a search that never ends.
 
-**Checked at every deal:** that it can be won. A solver finds a win, which is replayed under the
-real rules before you see the cards. It's proved that no deal skips this check, and that passing it
-means that legal moves can file the deck. That the solver finds such a shuffle for each number is only
-tested, on some numbers. The solver can see the stock, so you may need undo to match it.
+**Checked at every deal:** that it can be won, with the holds that it begins with. A solver finds a
+win, which is replayed under the real rules before you see the cards. It's proved that no deal skips
+this check, that passing it means that legal moves can file the deck, and that no number is refused
+with three holds. That the solver finds such a shuffle for each number is only tested, on some
+numbers, and so is its finding wins with fewer holds. The solver can see the stock, so you may need
+undo to match it.
 
 **Only tested:**
 - Which action each key takes, and that the rules page and a small window take no moves.
@@ -111,8 +130,10 @@ tested, on some numbers. The solver can see the stock, so you may need undo to m
 - The words of t's answers, the ◄ marks and the count in the title bar, and which keys withdraw an
   answer. Whole games are won by t and Enter, and each tip is compared with what Enter then does.
 - The suits' colors, on terminals with 16 colors and with more.
-- The deal number on the command line and in the parting line, the exit codes, and restoring the
-  terminal.
+- The deal number and the holds on the command line and in the parting line, the exit codes, and
+  restoring the terminal.
 
 **Timed by hand:** a tip usually takes under 10 ms. The slowest position that a search for slow ones
 found took 133 ms to give up on, and the way back may spend that on each move that it looks through.
+With fewer holds, most deals start in about 10 ms. The slowest named deal that was tried took 1.6 s
+to be refused, and the largest such search took nearly 500 MB.
