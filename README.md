@@ -69,12 +69,15 @@ Of the first 10,000 deals, that refuses 11 with two holds, 48 with one and 280 w
 do have a win, which takes a longer search.
 
 ## What's proved
+The proofs cover what each action does to the game, and when the status line's message is a win or
+"Stuck". They don't cover the command line, the keyboard or the drawing, and they don't rule out a
+crash or a search that never ends.
+
 - **Years.** A card's year is the one year that ends in its two digits and falls in the hundred years
   from the cutoff. No two cards share a year. A card that rolls over jumps exactly a century, past
   every card that doesn't.
 - **Moves.** A move is accepted exactly when the rules above allow it, by those years, and does just
-  what they say. If it's refused, the reason that's passed to the status line is true of the game as
-  it stands. Putting that reason into words is only tested.
+  what they say. If it's refused, the reason is true. Its wording is only tested.
 - **Lifting.** Whatever is lifted is in order right now. Lifting takes the whole run, which can be
   cut down a card at a time, and placing moves as many of those cards as fit. Filing takes the lifted
   column's last card, or else the leftmost that can be filed.
@@ -85,37 +88,32 @@ do have a win, which takes a longer search.
 - **The deck.** Each of the 40 cards is always in just one place, and there's no other card. The game
   is won, and the status line says so, exactly when all 40 are filed.
 - **Undo.** Apart from undo, the way back, a retry and a new deal, the game changes only by a legal
-  move. Each move, retry and new deal is remembered, and only undo and the way back take anything off
-  that list. Undo restores the position and the deal that were remembered last. A refused move changes
-  neither the game nor the list.
-- **Stuck.** The status line never says "Stuck" in a game that legal moves could still win. The search
-  behind it finds a dead end only if the stock is empty and no moves would let another card be filed.
-  Its verdict is always about the position on the table, and a dead end that it finds becomes the
-  status line's message, unless cards are lifted, there's a refusal to explain or t has answered.
+  move. Undo takes back each move, retry and new deal exactly, from the latest to the first. A refused
+  move changes neither the game nor what undo would bring back.
+- **Stuck.** The status line never says "Stuck" in a game that legal moves could still win. The game
+  finds a dead end only if the stock is empty and no moves would let another card be filed. When it
+  finds one, it says so, unless the status line is busy with lifted cards, a refusal, t's answer or
+  the question about quitting.
 - **Tips.** A tip is a legal move, and Enter plays exactly that. Following the tips files the deck,
-  and never passes through a position twice. That rests on a check that's made of every win that the
-  search finds: it's replayed under the real rules before any tip is taken from it. A position's tip is
-  never lost or changed.
-- **Asking.** In an unfinished game, the answer is a tip or the way back, and in a won game nothing
-  changes. Asking puts lifted cards back, and changes neither the game nor what undo would bring back.
-  It adds one to this deal's count unless this position has been counted, and nothing else changes a
-  count. With no answer standing, Enter changes nothing.
-- **The way back.** It's offered only where no tip is known, and ends at the latest position that has
-  one. It takes just that many positions off undo's list, and never a retry or a new deal.
+  and never passes through a position twice. That rests on a check as you play: each win is replayed
+  under the real rules before any tip is taken from it. A position's tip is never lost or changed.
+- **Asking.** In an unfinished game, t gives a tip or the way back, and in a won game it does nothing.
+  It puts lifted cards back, and changes neither the game nor what undo would bring back. The deal's
+  count of tips goes up by one the first time that you ask in a position, and nothing else changes it.
+  With no tip or way back on offer, Enter does nothing.
+- **The way back.** It's offered only where no win has been found, though there may still be one. It
+  undoes your moves as far as the latest position that has a tip, and never undoes a retry or a new deal.
 - **Quitting.** A request to quit is granted at once exactly when the game is won or has nothing to
-  undo. Raising the question and withdrawing it change nothing else. Which keys do so is only tested.
+  undo. Otherwise you're asked first, and playing on leaves everything as it was.
 - **Marks.** The code that picks the cards for ▸, for ↻ and for a highlighted century picks the ones
-  that are due, that the next draw would roll over, and that the reported draw did roll over.
-
-The proofs stop at the player's actions and at the status line's verdicts. They don't cover the
-keyboard or the drawing, and they don't rule out a panic or a search that never ends.
+  that are due, that the next draw would roll over, and that the draw just made did roll over.
 
 **Checked at every deal:** that it can be won, with the holds that it begins with. A solver finds a
 win, which is replayed under the real rules before you see the cards. It's proved that no deal skips
 this check, that passing it means that legal moves can file the deck, and that no number is refused
 with three holds. That the solver finds such a shuffle for each number is only tested, on some
-numbers, and so is its finding wins with fewer holds. The solver can see the stock, so you may need
-undo to match it.
+numbers. With fewer holds, a refusal proves nothing: deal 239 is refused with one hold, though it can
+be won with none. The solver can see the stock, so you may need undo to match it.
 
 **Only tested:**
 - Which action each key takes, and that the rules page and a small window take no moves.
@@ -125,6 +123,7 @@ undo to match it.
   boxes, marks and highlights in the columns and the sidebar are compared with a slow model. So are
   the cards that the status line names. Its other wording, and scrolling, are tested on examples.
 - That the search does find each dead end of up to 20,000 positions.
+- That wins are found with fewer holds, on some deals.
 - That t finds the wins that it should, and looks at each position on the way back. Its search agrees
   with a slow model late in a game, and finds a win that takes over 19,500 positions.
 - The words of t's answers, the ◄ marks and the count in the title bar, and which keys withdraw an
@@ -135,5 +134,5 @@ undo to match it.
 
 **Timed by hand:** a tip usually takes under 10 ms. The slowest position that a search for slow ones
 found took 133 ms to give up on, and the way back may spend that on each move that it looks through.
-With fewer holds, most deals start in about 10 ms. The slowest named deal that was tried took 1.6 s
-to be refused, and the largest such search took nearly 500 MB.
+With fewer holds, most deals start in about 10 ms. The slowest named deal that was tried took 1.7 s
+to be refused, and the largest such search took about 640 MB.
