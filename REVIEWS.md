@@ -58,3 +58,39 @@ All of it was with the built program, and nothing else went wrong.
   second key, Ctrl-Z and fg, four signals, and 1,500 new deals that were then all undone.
 - A dead end too large to be announced wasn't reached. The largest of 14,000 that random play led to in
   the model had 936 positions.
+
+## 2027-01-08, at 3c032a0
+This review looked where the one above didn't, and found no new bug. The bug above is still there:
+`--holds 1 239` and `--holds 2 648` are refused.
+
+### Known gaps, for the owner to decide
+- **A dead end that's too large to be announced can be reached.** In deal 126, these 31 moves empty the
+  stock, and a separate search shows that none of the 20,908 positions from there lets a card be filed:
+
+      43 h 42 31 32 23 h 34 31 32 13 3vv1 1vv3 d 42 24 h 21 1v2 d d 23 23 14 34 43 21 12 12 41 d
+
+  The status line reports the rollover, and after Esc it says "Build each suit from late to early…",
+  so a player may go on with a lost game. README.md allows that, and t does give the way back. It
+  should be rare: a search that aimed for such dead ends found them in 4 of 413 deals. The largest, in
+  deal 38, has 241,060 positions.
+- **Playing on in such a dead end makes t slow.** After 100 more moves in deal 38's, t took 9.7 s and
+  163 MB, with nothing on the screen to say that it was looking. That's within the fifth of a second a
+  move that the ticket for tips allows, but well over the 2 s above.
+
+### What was tried
+All of it was with the built program.
+- **Long columns.** 60 games that piled up to 30 cards in a column, with scrolling, resizing, lifting
+  and the rules page between moves. In 21,800 screens, the boxes, years, ▸, ↻, highlights, ▼, ↑ and
+  "↓ more" matched a separate model. So did the reports of runs that broke or fell into order.
+- **The limit for "Stuck".** Ten dead ends of 4,785 to 17,442 positions were all announced. The move into
+  each of those, and into the four larger ones, took at most 40 ms. The way back and the tips then won.
+- **A number's cards.** 300 deals from across the range have the same columns and stock as in builds of
+  382e405 and 279c2ae, from before tips and before `--holds`.
+- **High numbers.** 30,000 deals above 30,000 were each dealt within 140 ms. With no holds, 76 of the
+  last 3,000 were refused, which is about README.md's rate, and none crashed.
+- **Long sessions.** After 20,000 draws and retries, and after 200 random deals won by tips with no
+  holds, a key took under 6 ms, and memory stayed under 50 MB. Each of those 200 deals could be started
+  again by its number, with the same opening.
+- **Other terminals.** Nine settings of TERM, NO_COLOR, COLORTERM and LANG=C; redirected input and
+  output; closing the terminal in mid-game; capital letters; keypad, function and Ctrl keys; and mouse
+  reports and terminal replies that contain the game's keys.
