@@ -428,6 +428,14 @@ test "t and Enter in turn win a deal, by the moves that the tips name" {
   }
 }
 
+fn expect_tips_to_win(edit state: App) {
+  var seen = Set<game.Layout>()
+  while state.game.filed.size < 40 {
+    expect seen.add(state.game.layout()) and status_after(edit state, "t").starts_with("Tip: ")
+    _ = press(edit state, enter)
+  }
+}
+
 test "Enter plays a tip once, and after u the same tip is given" {
   var state = dealt(20)
   expect status_after(edit state, "hhht") == only_good_move
@@ -646,4 +654,17 @@ test "an opening whose win is too hard for t's search still has tips, and a way 
       .starts_with("The whole deck is filed")
     expect state.deal == start.deal
   }
+}
+
+test "a deal that starts with fewer holds starts with more, and its tips win" {
+  set_time_limit(120s)
+  (number, holds) = each((239, 1), (648, 2), (8779, 1), (8779, 2))
+  var state = dealt(number, holds)
+  opening = press(edit state, "").text()
+  expect opening.contains("HOLDS  {holds} {"●".repeat(holds)}\n")
+  if number == 239 {
+    expect faces_on_screen(opening, 0).join(" ") == "♣ 1966 ♥ 1973 ♣ 1976"
+  }
+
+  expect_tips_to_win(edit state)
 }
