@@ -45,6 +45,12 @@ pub fn Deal.find(
   Frozen.of(Deal { number, opening, win })
 }
 
+// A deal that can be played with fewer holds is never refused with more.
+pub proof fn more_holds_never_hurt(number: DealNumber, fewer: Holds, more: Holds) {
+  require fewer <= more
+  claim if Deal.find(number, fewer) is not none { Deal.find(number, more) is not none }
+}
+
 // Drawing another number is quicker than searching, so this goes by the quick solver alone.
 pub fn Deal.random(holds: Holds) -> Frozen<Deal> {
   claim result.opening.holds_left == holds
