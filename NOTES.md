@@ -1,10 +1,7 @@
 # Notes
 
 ## Open questions about the spec
-- **What should `--holds` do with a deal that can't be won with so few?** Deal 8511 can't be won with
-  0, 1 or 2, and its cards mustn't change. Playing it would break rules 7 and 11, so for now a deal is
-  refused unless a win is found. That also turns away a few deals whose wins are too hard to find,
-  such as 753 with no holds. Would you rather play them all, with a warning and perhaps no tips?
+None.
 
 ## Rules that must always hold
 1. The year on a card is the one that the cutoff gives it now, and it's the year that every move is
@@ -27,6 +24,7 @@
 12. Asking changes no card, cutoff or hold, and nothing that undo would bring back.
 13. Once a position has had a tip, it has one whenever I come back to it, until I quit.
 14. A number never stands for different cards, whatever the holds.
+15. A deal that I can play with fewer holds is never refused with more.
 
 ## Other rules that a player would notice
 - A card goes on a later one only if their suits match.
@@ -35,9 +33,10 @@
 - A draw moves the cutoff 20 years.
 - A hold is a draw that leaves the cutoff where it is. There are three to a deal, or the 0 to 3 that
   `--holds` gives, through retries and new deals until I quit.
-- With fewer than three holds, a deal that I name is refused if no win is found with that many. A line
-  on standard error says so, and the screen isn't taken over. A random deal is never refused: numbers
-  are drawn until one has a win that's quick to find.
+- With fewer than three holds, a deal that I name is refused if no win is found with that many or any
+  fewer, whether it's lost or its win is too hard to find. A line on standard error says so, and the
+  screen isn't taken over. A random deal is never refused: numbers are drawn until one has a win
+  that's quick to find.
 - The sidebar has a circle for each hold that the deal began with, and the rules page gives that number.
 - A draw is allowed at any time, even with an empty column. The stock is gone through only once.
 - Nothing is filed automatically, since a card may be more use on the table after it rolls over.

@@ -27,37 +27,60 @@ pub type Deal {
   claim @opening.columns == deal(@number).columns and @opening.stock == deal(@number).stock
 
 // The shuffles are chosen for three holds, and some can't be won with fewer. Returns none if no
-// win is found by the quick solver, or by a search of `limit` positions.
-pub fn Deal.find(
-  number: DealNumber,
-  holds: Holds,
-  limit: Size = opening_positions,
-) -> Frozen<Deal>? {
+// win is found.
+pub fn Deal.find(number: DealNumber, holds: Holds) -> Frozen<Deal>? {
   claim if result is some(found) { found.number == number and found.opening.holds_left == holds }
   claim if holds == 3 { result is not none }
+  claim (result is not none) == any spendable in 0..=holds {
+    opening_and_win(number, spendable, opening_positions) is not none
+  }
 
-  (full, full_win) = winnable_deal(number)
-  opening = full.with_holds(holds)
-  if wins(opening, full_win) { return Frozen.of(Deal { number, opening, win: full_win }) }
+  // A hold needn't be spent, and a search with fewer may find a win that the others miss.
+  for spendable in reverse 0..holds + 1 {
+    if Deal.attempt(number, holds, spendable, opening_positions) is some(found) { return found }
+  }
 
-  win = try solver.find_win(opening, limit)
-  if not wins(opening, win) { panic("the solver's moves don't win") }
-  Frozen.of(Deal { number, opening, win })
+  none
 }
 
 // A deal that can be played with fewer holds is never refused with more.
 pub proof fn more_holds_never_hurt(number: DealNumber, fewer: Holds, more: Holds) {
   require fewer <= more
-  claim if Deal.find(number, fewer) is not none { Deal.find(number, more) is not none }
+  claim if Deal.find(number, fewer) returns some(_) and Deal.find(number, more) returns found {
+    found is not none
+  }
 }
 
-// Drawing another number is quicker than searching, so this goes by the quick solver alone.
+// Drawing another number is quicker than searching, so this goes by the quick solver alone. It
+// doesn't try fewer holds, so that it keeps the same win, and the same tips, as `Deal.find` would.
 pub fn Deal.random(holds: Holds) -> Frozen<Deal> {
   claim result.opening.holds_left == holds
 
   loop {
-    if Deal.find(1 + Random.below(last_number), holds, limit: 0) is some(found) { return found }
+    number = 1 + Random.below(last_number)
+    if Deal.attempt(number, holds, spendable: holds, limit: 0) is some(found) { return found }
   }
+}
+
+// Looks for a win that spends at most `spendable` of the holds.
+fn Deal.attempt(number: DealNumber, holds: Holds, spendable: Holds, limit: Size) -> Frozen<Deal>? {
+  require spendable <= holds
+  claim if result is some(found) { found.number == number and found.opening.holds_left == holds }
+  claim if spendable == 3 { result is not none }
+  claim (result is not none) == (opening_and_win(number, spendable, limit) is not none)
+
+  (searched, win) = try opening_and_win(number, spendable, limit)
+  opening = searched.with_holds(holds)
+  if not wins(opening, win) { panic("the solver's moves don't win") }
+  Frozen.of(Deal { number, opening, win })
+}
+
+// Tries the dealer's own win, then the quick solver, and then a search of `limit` positions.
+fn opening_and_win(number: DealNumber, holds: Holds, limit: Size) -> (Game, List<Move>)? {
+  (full, full_win) = winnable_deal(number)
+  opening = full.with_holds(holds)
+  if wins(opening, full_win) { return (opening, full_win) }
+  (opening, try solver.find_win(opening, limit))
 }
 
 // The same number always gives the same deal.

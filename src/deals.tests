@@ -29,6 +29,7 @@ test "a random deal has its number's cards, and can be won with the holds that w
   holds = each(0..=3)
   for _ in 0..50 {
     found = Deal.random(holds)
+    expect found == numbered(found.number, holds)
     full = deal(found.number)
     var played = copy found.opening
     expect played.columns == full.columns and played.stock == full.stock
