@@ -668,3 +668,25 @@ test "a deal that starts with fewer holds starts with more, and its tips win" {
 
   expect_tips_to_win(edit state)
 }
+
+// In deal 949 with no holds, t's search finds a win after these, but not a move further on.
+const edge_of_the_search = "32 43 42 43"
+
+test "after moves that can be moved back, t gives a tip, and the tips win" {
+  set_time_limit(120s)
+  var state = dealt(949, holds: 0)
+  keys = edge_of_the_search + each("2v4", "3v4", "2v4 4v2").replace("v", down)
+  expect status_after(edit state, "{keys}t").starts_with("Tip: ")
+  expect title_after(edit state, "") == "Deal 949, 1 tip"
+  expect_tips_to_win(edit state)
+}
+
+test "moving cards there and back brings the same tip again, and counts each position once" {
+  set_time_limit(120s)
+  var state = dealt(949, holds: 0)
+  expect status_after(edit state, "{edge_of_the_search}t") == "Tip: draw. Press Enter to play it."
+  expect status_after(edit state, "2{down}4t").starts_with("Tip: ")
+  expect title_after(edit state, "") == "Deal 949, 2 tips"
+  expect status_after(edit state, "42t") == "Tip: draw. Press Enter to play it."
+  expect title_after(edit state, "") == "Deal 949, 2 tips"
+}
