@@ -67,6 +67,9 @@ pub type App {
   // An answer is the book's, so it can't outlast the position that it was about either.
   claim is_true_answer(self)
 
+  // A move that one legal move would reverse never costs the player a tip.
+  claim blames_no_harmless_move(self)
+
   // Each position is its deal's opening, or comes after an unfinished one of the same deal.
   claim comes_after(@history, @history.size, @deal, @game)
   claim every at in 0..@history.size {

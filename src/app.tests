@@ -100,3 +100,50 @@ test "the answers lead to a win with fewer holds too" {
   holds = each(0..=2)
   for _ in 0..8 { expect_rescue_from_careless_play(Deal.random(holds)) }
 }
+
+fn after_asking(state: App) -> App {
+  var asked = copy state
+  asked.ask()
+  asked
+}
+
+// The legal moves that one legal move would reverse.
+fn harmless_moves(position: Game) -> List<Move> {
+  var moves = List<Move>()
+  for from in 0..4 {
+    for count in 1..=position.columns[from].size {
+      for to in 0..4 {
+        var played = copy position
+        played.play(:shift(Shift { from, count, to })) catch _ { continue }
+        played.play(:shift(Shift { from: to, count, to: from })) catch _ { continue }
+        moves.push(:shift(Shift { from, count, to }))
+      }
+    }
+  }
+
+  moves
+}
+
+test "harmless moves never cost a tip, whether or not the player asks along the way" {
+  set_time_limit(120s)
+
+  // With no holds, t's search misses many of these deals' wins.
+  number = each(571, 949, 1054)
+  asks_along_the_way = each(false, true)
+  var on_course = dealt(number, holds: 0), rng = random.new(number), detours = 0
+  for planned in copy on_course.deal.win[..30] {
+    var state = copy on_course, asked = after_asking(state)
+    for _ in 0..3 {
+      if asked.notice is not :tip(_) { break }
+      if asks_along_the_way { state = asked }
+      state.play(rng.choice(harmless_moves(state.game)) else break)
+      asked = after_asking(state)
+      expect asked.notice is :tip(_)
+      detours += 1
+    }
+
+    on_course.play(planned)
+  }
+
+  expect detours >= 10
+}

@@ -112,6 +112,15 @@ spec fn is_true_answer(state: App) -> Bool {
   }
 }
 
+// The way back ends at the latest tip, so this is the move that cost the player that tip. No legal
+// move reverses it.
+spec fn blames_no_harmless_move(state: App) -> Bool {
+  :way_back(moves) = state.notice else return true
+  at = state.history.size - moves
+  state.history.get(at) is some(before)
+    and not follows(state.history.get(at + 1)?.game else state.game, before.game)
+}
+
 spec fn was_answered(state: App, layout: game.Layout) -> Bool {
   state.books.get(state.deal.number) is some(book) and book.answered.has(layout)
 }
