@@ -25,6 +25,8 @@ None.
 13. Once a position has had a tip, it has one whenever I come back to it, until I quit.
 14. A number never stands for different cards, whatever the holds.
 15. A deal that I can play with fewer holds is never refused with more.
+16. A move that one legal move would reverse never costs me my tip. Nor do several in a row, whether
+    or not I asked along the way.
 
 ## Other rules that a player would notice
 - A card goes on a later one only if their suits match.
@@ -69,6 +71,8 @@ None.
   r and n withdraw it. With no answer standing, Enter does nothing.
 - If a win that t finds while looking back passes through a later position, that one has a tip too.
   So the way back ends there, or t gives a tip after all if it's the position on the table.
+- Where t finds no other win after a move that can be reversed, its tip is to move the cards back. The
+  way back can end at such a position.
 - Keys that are pressed while t is looking, even Ctrl-C, wait until it has answered.
 - The rules page and a small window ignore both t and Enter.
 - A window that's too small takes no moves until it's enlarged.

@@ -297,12 +297,7 @@ pub fn App.ask(edit self) {
 
   // The answer is read afterward, since a win from further back may pass through a later position.
   (@hand, @scroll) = (none, 0)
-  @notice = if book.tip(@game) is some(move) {
-    :tip(move)
-  } else {
-    :way_back(way_back(book, @history))
-  }
-
+  @notice = answer(edit book, @history, @game)
   book.count_answer(@game)
   @books[@deal.number] = Frozen.of(book)
 }
@@ -334,6 +329,23 @@ fn study(edit book: Book, deal: Deal, position: Game) -> Bool {
 
 // In how many positions of this deal the player has been given either answer.
 pub fn App.tips_taken(self) -> Size { @books.get(@deal.number)?.answered.size else 0 }
+
+// A search can miss a win that's one move from a tip. So the latest tip is carried forward over
+// each move that can be reversed, until it reaches the table or a move that can't.
+fn answer(edit book: Book, history: [Frozen<Snapshot>], position: Game) -> Notice {
+  proved require book.tip(position) is not none
+    or history.any(before => book.tip(before.game) is not none)
+
+  loop {
+    invariant tips.keeps_tips(old book, book) and identical(book.answered, (old book).answered)
+
+    if book.tip(position) is some(move) { return :tip(move) }
+    moves = way_back(book, history)
+    latest = history.size - moves
+    next = history.get(latest + 1)?.game else position
+    if not book.connect(next, history[latest].game) { return :way_back(moves) }
+  }
+}
 
 // How many moves ago there was last a position that has a tip.
 fn way_back(book: Book, history: [Frozen<Snapshot>]) -> Size {

@@ -129,21 +129,27 @@ test "harmless moves never cost a tip, whether or not the player asks along the 
 
   // With no holds, t's search misses many of these deals' wins.
   number = each(571, 949, 1054)
-  asks_along_the_way = each(false, true)
   var on_course = dealt(number, holds: 0), rng = random.new(number), detours = 0
-  for planned in copy on_course.deal.win[..30] {
-    var state = copy on_course, asked = after_asking(state)
-    for _ in 0..3 {
-      if asked.notice is not :tip(_) { break }
-      if asks_along_the_way { state = asked }
-      state.play(rng.choice(harmless_moves(state.game)) else break)
-      asked = after_asking(state)
-      expect asked.notice is :tip(_)
+  while detours < 4 {
+    asked = after_asking(on_course)
+    expect asked.notice is :tip(_)
+    if not harmless_moves(on_course.game).is_empty() {
+      asks_along_the_way = detours % 2 == 1
+      var state = copy on_course
+      for _ in 0..3 {
+        if asks_along_the_way {
+          state = after_asking(state)
+          expect state.notice is :tip(_)
+        }
+
+        state.play(rng.choice(harmless_moves(state.game)) else panic("the last can be reversed"))
+      }
+
+      expect after_asking(state).notice is :tip(_)
       detours += 1
     }
 
-    on_course.play(planned)
+    on_course = asked
+    on_course.accept()
   }
-
-  expect detours >= 10
 }

@@ -89,8 +89,7 @@ fn search(start: Game, limit: Size) -> List<Move>? {
       line = stages[turn].open.pop(is_tidier) else continue
       if line.game.is_won() { return line.moves }
       tried += 1
-      draws = [Move.draw, :hold].filter(move => line.game.refusal(move) is none)
-      for move in table_moves(line.game) + draws {
+      for move in legal_moves(line.game) {
         next = after(line.game, move)
         stage = next.draws_left()
         stages[stage].add(next, () => line.moves + [move])
@@ -171,6 +170,27 @@ pub fn is_dead_end(start: Game) -> Bool {
   }
 
   true
+}
+
+// The legal move that leads from one position to the other, if there is one.
+pub fn move_between(from: Game, to: Game) -> Move? {
+  claim if result is some(move) {
+    is_legal(from, move) and is_outcome(from, move, to)
+  } else {
+    not game.follows(from, to)
+  }
+
+  for move in legal_moves(from) {
+    if after(from, move) == to { return move }
+  }
+
+  none
+}
+
+fn legal_moves(position: Game) -> List<Move> {
+  claim every move: Move { result.has(move) == is_legal(position, move) }
+
+  table_moves(position) + [Move.draw, :hold].filter(move => position.refusal(move) is none)
 }
 
 // Every legal move apart from a draw or a hold.

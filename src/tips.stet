@@ -81,3 +81,22 @@ pub fn Book.learn(edit self, start: Game, moves: [Move]) {
     }
   }
 }
+
+// Gives `from` a tip if one legal move leads to `to`, which has one. Returns whether there's such a
+// move.
+pub fn Book.connect(edit self, from: Game, to: Game) -> Bool {
+  proved require @tip(to) is not none
+  claim result == game.follows(from, to) and identical(@answered, old @answered)
+  claim if result { @tip(from) is not none } else { identical(self, old self) }
+
+  move = solver.move_between(from, to) else return false
+  onward = @steps.get(to.layout()) else panic("it has a tip")
+  step = Step { move, moves_to_win: onward.moves_to_win + 1 }
+  spec before = @steps
+  _ = @steps.get_or_insert(from.layout(), step)
+  prove every position: Game { is_sound(@steps, position) } by {
+    stays_sound(before, @steps, from, step, to, position)
+  }
+
+  true
+}
