@@ -1,5 +1,6 @@
 // Wins deal 1 in the built program, PROGRAM, on a terminal of its own. Then it retries the deal,
-// loses it, and wins by the way back and the tips. Last, it wins a hard deal with no holds.
+// loses it, and wins by the way back and the tips. It wins a hard deal with no holds too, and times
+// t and Ctrl-C where the way back is long.
 import exec
 import net
 import tasks
@@ -17,6 +18,13 @@ const winning_keys = """
   d 32 42 1f 1f 1f 1f 1f 21 2f 2f 2f 2f 2f 1f 2f 1f 1f 1f
   """
 
+// In deal 126, these reach a large dead end and play on in it, so t has 52 moves to look through.
+const lost_keys = """
+  43 h 42 31 32 23 h 34 31 32 13 3vv1 1vv3 d 42 24 h 21 1v2 d d 23 23 14 34 43 21 12 12 41 d
+  42 41 41 41 43 42 24 3vv1 1vvv3 3v1 1v3 3vv1 1vv3 2vvv4 4v2 24 3vv1 1v3 3v1 1vv3
+  3vv1 1vvv3 3vvv1 1vvvv3 4vvvvvv2 2v4 42 1v4 3v1 43 1v4 3v1 4v3 1vv4 41 1v4 3v1 43 1v4 3v1
+  """
+
 // Plays the program's output on `screen`, which is a terminal emulator, until that shows `text`.
 fn wait_for(terminal: net.Conn, edit screen: tui.Pane, text: Str) {
   while not screen.frame(0).text().contains(text) {
@@ -25,7 +33,7 @@ fn wait_for(terminal: net.Conn, edit screen: tui.Pane, text: Str) {
   }
 }
 
-fn run_game<E>(command: Command, play: fn(net.Conn, edit tui.Pane) fails E) {
+fn run_game<E>(command: Command, exit_code: Int = 0, play: fn(net.Conn, edit tui.Pane) fails E) {
   options = exec.Start {
     input: :terminal,
     output: :terminal,
@@ -41,7 +49,9 @@ fn run_game<E>(command: Command, play: fn(net.Conn, edit tui.Pane) fails E) {
 
   // Read to the end, since it can't end while the terminal's buffer is full.
   while tasks.limit_waits(10s, () => terminal.next()) is not none {}
-  if not exec.wait_for_end(child) is :exited(0) { panic("it didn't end cleanly") }
+  if not (exec.wait_for_end(child) is :exited(code) and code == exit_code) {
+    panic("it didn't exit with {exit_code}")
+  }
 }
 
 fn win_twice(terminal: net.Conn, edit screen: tui.Pane) {
@@ -72,11 +82,43 @@ fn win_without_holds(terminal: net.Conn, edit screen: tui.Pane) {
   wait_for(terminal, edit screen, "That was deal 949, with 0 holds.")
 }
 
+fn expect_promptly(terminal: net.Conn, edit screen: tui.Pane, keys: Str, text: Str) {
+  start = Clock.monotonic()
+  terminal.add(keys.bytes)
+  wait_for(terminal, edit screen, text)
+  taken = Clock.monotonic() - start
+  if taken > 500ms { panic("it took {taken} to show {text}") }
+}
+
+fn ask_when_lost(terminal: net.Conn, edit screen: tui.Pane, keys: Str) {
+  wait_for(terminal, edit screen, "Deal 126")
+  terminal.add("{lost_keys.replace("v", "\x1b[B")}d".bytes)
+  wait_for(terminal, edit screen, "The stock is empty")
+  expect_promptly(terminal, edit screen, keys, "Looking for a win…")
+}
+
+fn type_while_looking(terminal: net.Conn, edit screen: tui.Pane) {
+  ask_when_lost(terminal, edit screen, "t\rt")
+  wait_for(terminal, edit screen, "Deal 126, 2 tips")
+  terminal.add("qy".bytes)
+}
+
+fn interrupt_while_looking(terminal: net.Conn, edit screen: tui.Pane) {
+  ask_when_lost(terminal, edit screen, "t")
+  expect_promptly(terminal, edit screen, "n\x03", "That was deal 126.")
+}
+
 fn main() {
   program = Env.get("PROGRAM") else panic("PROGRAM isn't set")
   run_game("{program} 1", (terminal, edit screen) => win_twice(terminal, edit screen))
   run_game(
     "{program} --holds 0 949",
     (terminal, edit screen) => win_without_holds(terminal, edit screen),
+  )
+  run_game("{program} 126", (terminal, edit screen) => type_while_looking(terminal, edit screen))
+  run_game(
+    "{program} 126",
+    exit_code: 130,
+    (terminal, edit screen) => interrupt_while_looking(terminal, edit screen),
   )
 }
