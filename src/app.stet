@@ -84,6 +84,10 @@ pub type App {
 
   claim every method { @holds() == (old self).holds() }
 
+  // Nothing is drawn and no key is read during an action, so it has time for just one search for a
+  // win.
+  claim every method { solver.find_win.calls.size <= 1 }
+
   // Only asking changes the tips that are known, or their count.
   claim every method except [ask] { identical(@books, old @books) }
 
