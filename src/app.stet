@@ -1,6 +1,7 @@
 // The state of the interface, and what the player can do to it.
 part app_rules
 
+import extra/tui
 import ./cards { Card, Cutoff }
 import ./deals { Deal, DealNumber }
 import ./game { Column, Game, Move, Refusal, Shift, column_count, follows, is_legal, is_outcome }
@@ -9,6 +10,9 @@ import ./tips { Book }
 
 // The cards that the player has lifted. They stay in their column until they're placed.
 pub data Hand { column: Column, count: Size }
+
+// A key, and the size of the window when it was pressed.
+pub data Press { key: tui.Key, mods: tui.Mods, columns: Size, rows: Size }
 
 // What the last key did.
 pub type Notice =

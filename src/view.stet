@@ -2,10 +2,9 @@
 import colors { ColorSupport }
 import extra/term_ui as ui
 import extra/tui { Style }
-import ./app { App }
+import ./app { App, Press }
 import ./board
 import ./deals { Deal }
-import ./game { column_count }
 import ./help
 import ./sidebar
 import ./status
@@ -31,26 +30,25 @@ const width = board.width + sidebar.width
 const rows_around_board = 4
 const least_height = sidebar.height + rows_around_board
 
+fn is_too_small(columns: Size, rows: Size) -> Bool { columns < width or rows < least_height }
+
 // This runs again after every key, so it changes the state only inside a handler.
 pub fn show(edit state: App, palette: ColorSupport) {
   ui.with_size((columns, rows) => {
-    if columns < width or rows < least_height {
+    if is_too_small(columns, rows) {
       small_window(state)
     } else if state.shows_help {
       rules_page(state)
-      if ui.is_pressed(:char('?')) or ui.is_pressed(:escape) { state.toggle_help() }
     } else {
       card_table(state, palette)
-      play_keys(edit state)
-      arrow_keys(edit state, board_rows: rows - rows_around_board)
     }
-  })
 
-  if state.asks_to_quit {
-    answer_keys(edit state)
-  } else if ui.is_pressed(:char('q')) {
-    if state.quit_or_ask() { ui.quit() }
-  }
+    ui.intercept_keys(event => match event {
+      :key(:char('c'), :ctrl) => false  // `ui.run` ends at Ctrl-C only if nothing takes it.
+      :key(key, mods) => act_on(edit state, Press { key, mods, columns, rows })
+      else => false
+    })
+  })
 }
 
 // This wraps, so that a narrow window shows as much of it as fits.
@@ -115,44 +113,46 @@ fn key_line() {
   })
 }
 
-// Takes each key before any other handler, so the one that withdraws the question does no more.
-fn answer_keys(edit state: App) {
-  ui.intercept_keys(event => {
-    match event {
-      :key(:char('c'), :ctrl) => return false  // `ui.run` ends at Ctrl-C only if nothing takes it.
-      :key(:char('y' | 'Y'), :plain) => ui.quit()
-      :key(_, _) => state.play_on()
-      else => return false
+// Returns false for a key that isn't the game's to handle, such as Ctrl-Z.
+fn act_on(edit state: App, pressed: Press) -> Bool {
+  if state.asks_to_quit {
+    if pressed.key is :char('y' | 'Y') and pressed.mods is :plain {
+      ui.quit()
+    } else {
+      state.play_on()
     }
-
-    true
-  })
-}
-
-fn play_keys(edit state: App) {
-  for column in 0..column_count {
-    if ui.is_pressed(:char(Char(u8('1' + column)))) { state.choose(column) }
+  } else if pressed.mods is not :plain {
+    return false
+  } else if pressed.key is :char('q') {
+    if state.quit_or_ask() { ui.quit() }
+  } else if not is_too_small(pressed.columns, pressed.rows) {
+    if not state.shows_help {
+      play_key(edit state, pressed.key, board_rows: pressed.rows - rows_around_board)
+    } else if pressed.key is :char('?') | :escape {
+      state.toggle_help()
+    }
   }
 
-  if ui.is_pressed(:char('f')) { state.file() }
-  if ui.is_pressed(:char('d')) { state.play(:draw) }
-  if ui.is_pressed(:char('h')) { state.play(:hold) }
-  if ui.is_pressed(:char('t')) { state.ask() }
-  if ui.is_pressed(:enter) { state.accept() }
-  if ui.is_pressed(:char('u')) { state.undo() }
-  if ui.is_pressed(:char('r')) { state.start(state.deal) }
-  if ui.is_pressed(:char('n')) { state.start(Deal.random(state.holds())) }
-  if ui.is_pressed(:char('?')) { state.toggle_help() }
-  if ui.is_pressed(:escape) { state.put_back() }
+  true
 }
 
-fn arrow_keys(edit state: App, board_rows: Size) {
-  limit = board.scroll_limit(state.game, board_rows)
-  if ui.is_pressed(:up) {
-    if state.hand is none { state.scroll_by(1, limit) } else { state.lift_more() }
-  }
-
-  if ui.is_pressed(:down) {
-    if state.hand is none { state.scroll_by(-1, limit) } else { state.lift_fewer() }
+fn play_key(edit state: App, key: tui.Key, board_rows: Size) {
+  match key {
+    :char(digit) if digit is '1'..='4' => state.choose(Int(digit) - '1')
+    :char('f') => state.file()
+    :char('d') => state.play(:draw)
+    :char('h') => state.play(:hold)
+    :char('t') => state.ask()
+    :enter => state.accept()
+    :char('u') => state.undo()
+    :char('r') => state.start(state.deal)
+    :char('n') => state.start(Deal.random(state.holds()))
+    :char('?') => state.toggle_help()
+    :escape => state.put_back()
+    :up if state.hand is not none => state.lift_more()
+    :down if state.hand is not none => state.lift_fewer()
+    :up => state.scroll_by(1, board.scroll_limit(state.game, board_rows))
+    :down => state.scroll_by(-1, board.scroll_limit(state.game, board_rows))
+    else => {}
   }
 }
