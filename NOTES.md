@@ -16,7 +16,7 @@ None.
 8. No single key but Ctrl-C ends an unfinished game that has something to undo, and playing on after
    the question costs me nothing.
 9. I'm never told "Stuck" in a game that I can still win, and I am told at every dead end of up to
-   20,000 positions, unless lifted cards, a refusal, t's answer or the question has the status line.
+   20,000 positions, unless lifted cards, a refusal, t or the question has the status line.
 10. Once I've been given a tip, pressing Enter and t in turn always wins the game, by legal moves, and
     never passes through a position twice.
 11. In an unfinished game, t always gives a tip or the way back. The way back always ends at a position
@@ -27,6 +27,7 @@ None.
 15. A deal that I can play with fewer holds is never refused with more.
 16. A move that one legal move would reverse never costs me my tip. Nor do several in a row, whether
     or not I asked along the way.
+17. Apart from Ctrl-C, how fast I type while t is looking never changes the game or t's answers.
 
 ## Other rules that a player would notice
 - A card goes on a later one only if their suits match.
@@ -73,7 +74,10 @@ None.
   So the way back ends there, or t gives a tip after all if it's the position on the table.
 - Where t finds no other win after a move that can be reversed, its tip is to move the cards back. The
   way back can end at such a position.
-- Keys that are pressed while t is looking, even Ctrl-C, wait until it has answered.
+- Within half a second of t, the status line has its answer or "Looking for a win…".
+- Keys that are pressed while t is looking, even Ctrl-Z, wait until it has answered, and then act in
+  order. Each goes by the size that the window had when it was pressed. Ctrl-C doesn't wait: it ends
+  the game within half a second, and drops the keys that are waiting.
 - The rules page and a small window ignore both t and Enter.
 - A window that's too small takes no moves until it's enlarged.
 - It exits with 0 after quitting, 130 after Ctrl-C, 1 without a terminal, and 2 for a bad deal number,

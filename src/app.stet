@@ -25,6 +25,7 @@ pub type Notice =
   | undone
   | nothing_to_undo
   | dealt
+  | looking
   | tip(Move)
   | way_back(moves: Size)
 
@@ -32,7 +33,7 @@ pub fn Notice.is_refusal(self) -> Bool {
   self is :refused(_, _) | :nothing_to_file | :nothing_to_undo
 }
 
-pub fn Notice.is_answer(self) -> Bool { self is :tip(_) | :way_back(_) }
+pub fn Notice.is_from_asking(self) -> Bool { self is :looking | :tip(_) | :way_back(_) }
 
 data Snapshot { deal: Frozen<Deal>, game: Game }
 
@@ -52,6 +53,8 @@ pub type App {
   history: List<Frozen<Snapshot>> = [],
   // These are shared too. Each deal has its own, so a random one can't change another's tips.
   books: Map<DealNumber, Frozen<Book>> = Map(),
+  // The keys that are waiting for t's answer, or for their turn after it.
+  waiting: Deque<Press> = Deque(),
 }
   // The search's verdict can't outlast the position that it was about.
   claim @is_stuck == solver.is_dead_end(@game)
@@ -281,11 +284,26 @@ fn App.rewind(edit self, moves: Size) {
   @scroll = 0
 }
 
-// Looks for a win, and answers with its first move, or else with the way back to one.
+// Whether a key that's pressed now has to wait.
+pub fn App.is_busy(self) -> Bool { @notice is :looking or not @waiting.is_empty() }
+
+pub fn App.keep_key(edit self, pressed: Press) { @waiting.push_back(pressed) }
+
+// The key that has waited longest, once t has answered.
+pub fn App.next_key(edit self) -> Press? {
+  if @notice is :looking { none } else { @waiting.pop_front() }
+}
+
+pub fn App.drop_keys(edit self) { @waiting.clear() }
+
+// Looks for a win, and answers with its first move, or else with the way back to one. If its one
+// search finds none, it leaves the notice `:looking`, and has to be called again.
 pub fn App.ask(edit self) {
   claim costs_nothing(old self, self)
   claim if @game.is_won() {
     identical(self, old self)
+  } else if @notice is :looking {
+    @hand is none and has_looked_further(old self, self)
   } else {
     @notice is :tip(_) | :way_back(_) and @hand is none and is_counted(old self, self)
   }
@@ -301,32 +319,50 @@ pub fn App.ask(edit self) {
 
   if @game.is_won() { return }
   var book = copy @books.get(@deal.number)?.value else Book.new()
-  look_back(edit book, self)
+  has_found_a_win = look_back(edit book, self)
 
   // The answer is read afterward, since a win from further back may pass through a later position.
-  (@hand, @scroll) = (none, 0)
-  @notice = answer(edit book, @history, @game)
-  book.count_answer(@game)
+  (@hand, @scroll, @notice) = (none, 0, :looking)
+  if has_found_a_win {
+    @notice = answer(edit book, @history, @game)
+    book.count_answer(@game)
+  }
+
   @books[@deal.number] = Frozen.of(book)
 }
 
-// Studies the position on the table, and then those that undo would bring back, until one has a
-// tip.
-fn look_back(edit book: Book, state: App) {
+// Of the position on the table and those that undo would bring back, studies the latest that isn't
+// ruled out. Returns whether that has a tip.
+fn look_back(edit book: Book, state: App) -> Bool {
   require not state.game.is_won()
   claim tips.keeps_tips(old book, book) and identical(book.answered, (old book).answered)
+  claim solver.find_win.calls.size <= 1
+  claim result or gives_up_on_another((old book).given_up, book.given_up, state)
 
   // It gets no further than the deal's opening.
-  claim book.tip(state.game) is not none or any at in 0..state.history.size {
-    book.tip(state.history[at].game) is not none and has_only_moved_since(state, at)
+  claim if result {
+    book.tip(state.game) is not none or any at in 0..state.history.size {
+      book.tip(state.history[at].game) is not none and has_only_moved_since(state, at)
+    }
   }
 
-  if study(edit book, state.deal, state.game) { return }
+  if not is_ruled_out(book, state.deal, state.game) {
+    return study(edit book, state.deal, state.game)
+  }
+
   for at, before in reverse state.history {
     invariant at > 0 and has_only_moved_since(state, at - 1)
 
-    if study(edit book, state.deal, before.game) { return }
+    if not is_ruled_out(book, state.deal, before.game) {
+      return study(edit book, state.deal, before.game)
+    }
   }
+
+  panic("a deal's opening is never ruled out")
+}
+
+fn is_ruled_out(book: Book, deal: Deal, position: Game) -> Bool {
+  book.given_up.has(position) and book.tip(position) is none and position != deal.opening
 }
 
 // Returns whether this position now has a tip. The opening needs no search, as its win is known.
@@ -343,6 +379,7 @@ pub fn App.tips_taken(self) -> Size { @books.get(@deal.number)?.answered.size el
 fn answer(edit book: Book, history: [Frozen<Snapshot>], position: Game) -> Notice {
   proved require book.tip(position) is not none
     or history.any(before => book.tip(before.game) is not none)
+  claim result is :tip(_) | :way_back(_)
 
   loop {
     invariant tips.keeps_tips(old book, book) and identical(book.answered, (old book).answered)

@@ -9,6 +9,13 @@ pub fn playing(position: Game) -> App {
   App { deal: Frozen.of(first_deal), game: position, is_stuck: solver.is_dead_end(position) }
 }
 
+pub fn after_asking(state: App) -> App {
+  var asked = copy state
+  asked.ask()
+  while asked.notice is :looking { asked.ask() }
+  asked
+}
+
 test "undo takes back each move in turn, with its cutoff and its hold" (moves: List<Move>) {
   var state = dealt(1), earlier = List<Game>()
   for move in moves {
@@ -65,7 +72,7 @@ fn expect_rescue_from_careless_play(deal: Frozen<Deal>) {
   for _ in 0..2 {
     play_carelessly(edit state, edit rng)
     before = copy state
-    state.ask()
+    state = after_asking(state)
     expect state.game == before.game and state.history == before.history and state.hand is none
   }
 
@@ -82,7 +89,7 @@ fn expect_rescue_from_careless_play(deal: Frozen<Deal>) {
 
   var seen = Set<([List<Card>; 4], Int)>()
   while state.game.filed.size < 40 {
-    state.ask()
+    state = after_asking(state)
     expect state.notice is :tip(_) and seen.add((state.game.columns, state.game.stock.size))
     state.accept()
   }
@@ -99,12 +106,6 @@ test "the answers lead to a win with fewer holds too" {
   set_time_limit(120s)
   holds = each(0..=2)
   for _ in 0..8 { expect_rescue_from_careless_play(Deal.random(holds)) }
-}
-
-fn after_asking(state: App) -> App {
-  var asked = copy state
-  asked.ask()
-  asked
 }
 
 // The legal moves that one legal move would reverse.

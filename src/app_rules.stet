@@ -125,6 +125,23 @@ spec fn was_answered(state: App, layout: game.Layout) -> Bool {
   state.books.get(state.deal.number) is some(book) and book.answered.has(layout)
 }
 
+// One more of this game's positions has been given up on, and none has been forgotten.
+spec fn gives_up_on_another(before: Set<Game>, after: Set<Game>, state: App) -> Bool {
+  (every position: Game {
+    if before.has(position) { after.has(position) }
+  })
+    and ((after.has(state.game) and not before.has(state.game))
+      or any earlier in state.history { after.has(earlier.game) and not before.has(earlier.game) })
+}
+
+// t is nearer to its answer, since the game has only so many positions. Nothing is counted yet.
+spec fn has_looked_further(before: App, after: App) -> Bool {
+  was = before.books.get(before.deal.number)?.value else Book.new()
+  after.books.get(after.deal.number) is some(book)
+    and gives_up_on_another(was.given_up, book.given_up, before)
+    and identical(book.answered, was.answered)
+}
+
 // The position on the table counts once, and no other is added.
 spec fn is_counted(before: App, after: App) -> Bool {
   here = before.game.layout()

@@ -68,6 +68,21 @@ test "asking for a tip leaves nothing to undo, so q still quits at once" {
   expect last_screen().text().contains("Deal 20, 1 tip\n")
 }
 
+test "Ctrl-C doesn't wait for t's answer, or for the keys behind it" {
+  run_as_written()
+  Env.arguments = ["15"]
+  Stdin.after(1s, "ddddddd tn\x03")
+  expect main() == 130 and Terminal.mode is :normal
+  expect parting_line() == "That was deal 15.\n" and not Stdout.out.contains("No win found")
+}
+
+test "quitting waits for t's answer, and no key acts after it" {
+  run_as_written()
+  Env.arguments = ["15"]
+  Stdin.after(1s, "ddddddd t{each("qy", "\ruuuuq")}nn")
+  expect main() == 0 and parting_line() == "That was deal 15.\n"
+}
+
 test "after a new deal, the parting line names the one that the title bar last showed" {
   run_as_written()
   Env.arguments = ["1"]

@@ -17,11 +17,22 @@ pub const enter = "\r"
 // Tall enough for a column of the whole deck.
 pub const tall_window = (80, 47)
 
-pub fn press_in(edit session: ui.Session, edit state: App, keys: Str) -> Frame {
+// This doesn't wait for t's answer.
+pub fn type_in(edit session: ui.Session, edit state: App, keys: Str) -> Frame {
   session.send_keys(keys)
   session.render((edit provider) => with ui.View = edit provider {
     view.show(edit state, :ansi256)
   })
+}
+
+pub fn press_in(edit session: ui.Session, edit state: App, keys: Str) -> Frame {
+  var frame = type_in(edit session, edit state, keys)
+  while state.is_busy() {
+    session.advance(1ms)
+    frame = type_in(edit session, edit state, "")
+  }
+
+  frame
 }
 
 pub fn press(edit state: App, keys: Str, size: (Int, Int) = (80, 24)) -> Frame {

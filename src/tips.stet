@@ -10,8 +10,8 @@ data Step { move: Move, moves_to_win: Int }
 
 pub type Book {
   steps: Map<Layout, Step> = Map(),
-  // Asking again in a lost game would otherwise repeat every search on the way back.
-  given_up: Set<Game> = Set(),
+  // Where a search has found no win, so that the way back can go on from the position before.
+  pub readonly given_up: Set<Game> = Set(),
   // Where the player has been given a tip or the way back.
   pub readonly answered: Set<Layout> = Set(),
 }

@@ -1,5 +1,6 @@
 // The layout of the screen, and what each key does.
 import colors { ColorSupport }
+import screen_io { ScreenIo }
 import extra/term_ui as ui
 import extra/tui { Style }
 import ./app { App, Press }
@@ -30,6 +31,9 @@ const width = board.width + sidebar.width
 const rows_around_board = 4
 const least_height = sidebar.height + rows_around_board
 
+// How long to go on with the keys that waited, before the screen is drawn again.
+const time_between_frames = 50ms
+
 fn is_too_small(columns: Size, rows: Size) -> Bool { columns < width or rows < least_height }
 
 // This runs again after every key, so it changes the state only inside a handler.
@@ -43,12 +47,18 @@ pub fn show(edit state: App, palette: ColorSupport) {
       card_table(state, palette)
     }
 
-    ui.intercept_keys(event => match event {
-      :key(:char('c'), :ctrl) => false  // `ui.run` ends at Ctrl-C only if nothing takes it.
-      :key(key, mods) => act_on(edit state, Press { key, mods, columns, rows })
-      else => false
+    ui.intercept_keys(event => {
+      :key(key, mods) = event else return false
+
+      // `ui.run` ends at Ctrl-C only if nothing takes it.
+      if key is :char('c') and mods is :ctrl { return false }
+      pressed = Press { key, mods, columns, rows }
+      if state.is_busy() { state.keep_key(pressed) } else { act_on(edit state, pressed) }
+      true
     })
   })
+
+  if state.is_busy() and ui.every("catch up", 1ms) { catch_up(edit state) }
 }
 
 // This wraps, so that a narrow window shows as much of it as fits.
@@ -113,27 +123,40 @@ fn key_line() {
   })
 }
 
-// Returns false for a key that isn't the game's to handle, such as Ctrl-Z.
-fn act_on(edit state: App, pressed: Press) -> Bool {
-  if state.asks_to_quit {
-    if pressed.key is :char('y' | 'Y') and pressed.mods is :plain {
-      ui.quit()
-    } else {
-      state.play_on()
-    }
-  } else if pressed.mods is not :plain {
-    return false
-  } else if pressed.key is :char('q') {
-    if state.quit_or_ask() { ui.quit() }
-  } else if not is_too_small(pressed.columns, pressed.rows) {
-    if not state.shows_help {
-      play_key(edit state, pressed.key, board_rows: pressed.rows - rows_around_board)
-    } else if pressed.key is :char('?') | :escape {
-      state.toggle_help()
-    }
+// Looks a position further back, and once t has answered, acts on the keys that waited. The clock
+// only decides when to pause for the screen and Ctrl-C, so it can't change the game.
+fn catch_up(edit state: App) {
+  pause_at = Clock.monotonic() + time_between_frames
+  if state.notice is :looking { state.ask() }
+  while Clock.monotonic() < pause_at and state.next_key() is some(pressed) {
+    act_on(edit state, pressed)
   }
+}
 
-  true
+fn quit(edit state: App) {
+  state.drop_keys()
+  ui.quit()
+}
+
+fn act_on(edit state: App, pressed: Press) {
+  match (pressed.key, pressed.mods) {
+    (:char('y' | 'Y'), :plain) if state.asks_to_quit => quit(edit state)
+    _ if state.asks_to_quit => state.play_on()
+    (:char('q'), :plain) => if state.quit_or_ask() { quit(edit state) }
+
+    // `ui.run` would do these two itself, but not for a key that has waited.
+    (:char('l'), :ctrl) => ui.repaint()
+    (:char('z'), :ctrl) => {
+      _ = ScreenIo.suspend()
+      ui.repaint()
+    }
+
+    _ if is_too_small(pressed.columns, pressed.rows) => {}
+    (:char('?') | :escape, :plain) if state.shows_help => state.toggle_help()
+    (key, :plain) if not state.shows_help =>
+      play_key(edit state, key, board_rows: pressed.rows - rows_around_board)
+    else => {}
+  }
 }
 
 fn play_key(edit state: App, key: tui.Key, board_rows: Size) {

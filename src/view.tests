@@ -1,9 +1,9 @@
 // A Session runs the view with no terminal.
-import ./app { dealt, playing }
+import ./app { after_asking, dealt, playing }
 import ./cards
 import ./game { position }
 import ./screens {
-  Screen, Tour, counted_year, down, enter, keys_for, press, press_in, tall_window, up,
+  Screen, Tour, counted_year, down, enter, keys_for, press, press_in, tall_window, type_in, up,
 }
 import ./solver
 
@@ -39,7 +39,7 @@ fn act(edit state: App, key: Str) {
     "h" => state.play(:hold)
     "u" => state.undo()
     "r" => state.start(state.deal)
-    "t" => state.ask()
+    "t" => state = after_asking(state)
     "\r" => state.accept()
     "\x1b" => state.put_back()
     "\x1b[A" => state.lift_more()
@@ -252,6 +252,7 @@ fn each_game_in_progress() -> App {
 test "no single key but Ctrl-C ends a game in progress" {
   start = each_game_in_progress()
   size = each((79, 22), (70, 10))
+  ScreenIo.suspend.answer_next(:resumed)  // This is for Ctrl-Z.
   for key in keyboard() { expect not quits(start, key, size) }
 }
 
@@ -689,4 +690,64 @@ test "moving cards there and back brings the same tip again, and counts each pos
   expect title_after(edit state, "") == "Deal 949, 2 tips"
   expect status_after(edit state, "42t") == "Tip: draw. Press Enter to play it."
   expect title_after(edit state, "") == "Deal 949, 2 tips"
+}
+
+test "t says that it's looking, even when stuck, and counts the tip once it has answered" {
+  var session = ui.Session.new((80, 24)), state = dealt(15)
+  lines = type_in(edit session, edit state, "ddddddd1t").text().lines().map(line => copy line)
+  expect lines[22] == "Looking for a win…" and lines[0].ends_with("Deal 15")
+  expect press_in(edit session, edit state, "").text().lines()[22] == offer("3 moves")
+  expect title_after(edit state, "") == "Deal 15, 1 tip" and session.next_timeout() is none
+}
+
+// A key or a resize, and how many times t gets to look further before the next.
+data Keystroke { choice: u8, pause: u8 }
+type Typing = List<Keystroke> where it.size <= 40
+
+test "how fast keys are typed while t is looking never changes the game" (typing: Typing) {
+  set_time_limit(120s)
+  keys = play_key_names[..] + ["t", enter, "ddddddd t", "?", "q", "y", "shrink", "grow"]
+  var patient = dealt(15), patient_session = ui.Session.new((80, 24))
+  var hasty = dealt(15), hasty_session = ui.Session.new((80, 24))
+  _ = press_in(edit patient_session, edit patient, "ddddddd t")
+  _ = type_in(edit hasty_session, edit hasty, "ddddddd t")
+  expect hasty.notice is :looking
+  for stroke in typing {
+    key = keys[stroke.choice % keys.size]
+    if key == "shrink" or key == "grow" {
+      size = if key == "shrink" { (70, 10) } else { (80, 24) }
+      patient_session.resize(size)
+      hasty_session.resize(size)
+    } else {
+      if not patient_session.has_quit() { _ = press_in(edit patient_session, edit patient, key) }
+      if not hasty_session.has_quit() { _ = type_in(edit hasty_session, edit hasty, key) }
+    }
+
+    for _ in 0..stroke.pause % 3 {
+      hasty_session.advance(1ms)
+      _ = type_in(edit hasty_session, edit hasty, "")
+    }
+  }
+
+  _ = press_in(edit hasty_session, edit hasty, "")
+  expect hasty == patient and hasty_session.has_quit() == patient_session.has_quit()
+}
+
+test "a key that waits goes by the window that it was pressed in" {
+  var session = ui.Session.new((80, 24)), state = dealt(15)
+  _ = type_in(edit session, edit state, "ddddddd t{enter}")
+  session.resize((70, 10))
+  _ = type_in(edit session, edit state, "r")
+  session.resize(each((70, 10), (80, 24)))
+  _ = press_in(edit session, edit state, "")
+  expect state.game.draws_left() == 3
+}
+
+test "Ctrl-Z waits for the answer too, and doesn't suspend if it withdraws the question" {
+  var session = ui.Session.new((80, 24)), state = dealt(15)
+  ScreenIo.suspend.answer_next(:resumed)
+  _ = type_in(edit session, edit state, "ddddddd t q\x1a \x1a")
+  expect ScreenIo.suspend never called
+  expect press_in(edit session, edit state, "").text().lines()[22] == offer("3 moves")
+  expect ScreenIo.suspend.calls.size == 1
 }

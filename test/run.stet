@@ -97,9 +97,16 @@ fn ask_when_lost(terminal: net.Conn, edit screen: tui.Pane, keys: Str) {
   expect_promptly(terminal, edit screen, keys, "Looking for a win…")
 }
 
+fn wait_while_looking(terminal: net.Conn, edit screen: tui.Pane) {
+  ask_when_lost(terminal, edit screen, "t")
+  wait_for(terminal, edit screen, "No win found from here. Press Enter to undo 52 moves,")
+  terminal.add("qy".bytes)
+}
+
 fn type_while_looking(terminal: net.Conn, edit screen: tui.Pane) {
   ask_when_lost(terminal, edit screen, "t\rt")
   wait_for(terminal, edit screen, "Deal 126, 2 tips")
+  for text in ["70–99 are 19xx", "DRAWS  3", "Tip: "] { wait_for(terminal, edit screen, text) }
   terminal.add("qy".bytes)
 }
 
@@ -115,6 +122,7 @@ fn main() {
     "{program} --holds 0 949",
     (terminal, edit screen) => win_without_holds(terminal, edit screen),
   )
+  run_game("{program} 126", (terminal, edit screen) => wait_while_looking(terminal, edit screen))
   run_game("{program} 126", (terminal, edit screen) => type_while_looking(terminal, edit screen))
   run_game(
     "{program} 126",
