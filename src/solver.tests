@@ -1,4 +1,5 @@
 import random
+import tasks
 import ./deals
 import ./game { position }
 
@@ -167,4 +168,15 @@ test "a win is found even if it takes nearly 20,000 positions" {
   )
   expect solve(start) is none and search(start, 19_500) is none
   expect find_win(start) is some(moves) and files_the_deck(start, moves)
+}
+
+// A named deal's 200,000 positions have to fit in 250 MB.
+test "a search takes under 1,000 bytes for each position that it may try" (
+  number: deals.DealNumber,
+  holds: game.Holds,
+) {
+  set_time_limit(120s)
+  start = deals.deal(number).with_holds(holds)
+  limits = tasks.Limits { memory: 5000 * 1000 }
+  expect tasks.isolated(limits: limits, () => search(start, 5000)) succeeds
 }
