@@ -40,6 +40,7 @@ None.
   fewer, whether it's lost or its win is too hard to find. A line on standard error says so, and the
   screen isn't taken over. A random deal is never refused: numbers are drawn until one has a win
   that's quick to find.
+- Starting or refusing a deal takes under 250 MB, and about five seconds at most.
 - The sidebar has a circle for each hold that the deal began with, and the rules page gives that number.
 - A draw is allowed at any time, even with an empty column. The stock is gone through only once.
 - Nothing is filed automatically, since a card may be more use on the table after it rolls over.

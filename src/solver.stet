@@ -76,35 +76,62 @@ pub fn find_win(start: Game, limit: Size = tip_positions) -> List<Move>? {
   solve(start) else search(start, limit)
 }
 
+// A move from a position that a search has tried. Those are numbered in order, from 0 for the
+// start.
+type Link { from: Size, move: Move }
+
+// A position that's waiting to be tried, which is `link`'s move on from `before`, or else the
+// start. The leads from one position share it, so it's dropped with the last of them.
+type Lead { before: Frozen<Game>, link: Link?, clutter: Int }
+
+fn Lead.position(self) -> Frozen<Game> {
+  if @link is some(link) { Frozen.of(after(@before, link.move)) } else { @before }
+}
+
+fn is_likelier(a: Lead, b: Lead) -> Bool { a.clutter < b.clutter }
+
 // The positions of a search that have the same number of draws left.
-type Stage { open: Heap<Line> = Heap(), seen: Set<List<u8>> = Set() }
+type Stage { open: Heap<Lead> = Heap(), seen: Set<List<u8>> = Set() }
 
 // Gives up only after trying every move in `limit` different positions, or in all that there are.
+// Changing the order in which it tries them changes which named deals start.
 fn search(start: Game, limit: Size) -> List<Move>? {
-  var stages = List.filled(start.draws_left() + 1, Stage {}), tried = 0
-  stages[start.draws_left()].add(start, () => [])
-  while tried < limit and stages.any(stage => not stage.open.is_empty()) {
+  var stages = List.filled(start.draws_left() + 1, Stage {}), tried = List<Link?>()
+  stages[start.draws_left()].add(start, Frozen.of(start), none)
+  while tried.size < limit and stages.any(stage => not stage.open.is_empty()) {
     // The stages take turns. A draw adds clutter, so with one heap it would always be put off.
     for turn in reverse 0..stages.size {
-      line = stages[turn].open.pop(is_tidier) else continue
-      if line.game.is_won() { return line.moves }
-      tried += 1
-      for move in legal_moves(line.game) {
-        next = after(line.game, move)
+      lead = stages[turn].open.pop(is_likelier) else continue
+      position = lead.position()
+      if position.is_won() { return moves_to(lead, tried) }
+      for move in legal_moves(position) {
+        next = after(position, move)
         stage = next.draws_left()
-        stages[stage].add(next, () => line.moves + [move])
+        stages[stage].add(next, position, Link { from: tried.size, move })
       }
+
+      tried.push(lead.link)
     }
   }
 
   none
 }
 
-// Most positions have been seen before, so the moves are only listed for a new one.
-fn Stage.add(edit self, take position: Game, moves: fn() -> List<Move>) {
+fn Stage.add(edit self, position: Game, before: Frozen<Game>, link: Link?) {
   if @seen.add(fingerprint(position)) {
-    @open.push(Line { clutter: clutter(position), game: position, moves: moves() }, is_tidier)
+    @open.push(Lead { before, link, clutter: clutter(position) }, is_likelier)
   }
+}
+
+// Follows the links back to the start. `tried` has the link that led to each position.
+fn moves_to(lead: Lead, tried: [Link?]) -> List<Move> {
+  var moves = List<Move>(), last = lead.link
+  while last is some(link) {
+    moves.push(link.move)
+    last = tried[link.from]
+  }
+
+  moves.reversed()
 }
 
 // Whether the stock is empty, and no way of shifting the cards would let another be filed. If there

@@ -171,12 +171,19 @@ test "a win is found even if it takes nearly 20,000 positions" {
 }
 
 // A named deal's 200,000 positions have to fit in 250 MB.
+fn expect_small_search(start: Game) {
+  limits = tasks.Limits { memory: 5000 * 1000 }
+  expect tasks.isolated(limits: limits, () => search(start, 5000)) succeeds
+}
+
 test "a search takes under 1,000 bytes for each position that it may try" (
   number: deals.DealNumber,
   holds: game.Holds,
 ) {
   set_time_limit(120s)
-  start = deals.deal(number).with_holds(holds)
-  limits = tasks.Limits { memory: 5000 * 1000 }
-  expect tasks.isolated(limits: limits, () => search(start, 5000)) succeeds
+  expect_small_search(deals.deal(number).with_holds(holds))
+}
+
+test "a search is as small where each position has many moves" {
+  expect_small_search(deals.deal(361_273).with_holds(0))
 }

@@ -13,6 +13,7 @@ for holds, deal, (code, words) in [
     (2, 29199, STARTED),
     (2, 6254, STARTED),
     (0, 52, REFUSED),
+    (2, 15058, REFUSED),  # This takes a long search for each number of holds.
 ]:
     command = [os.environ["PROGRAM"], "--holds", str(holds), str(deal)]
     run = subprocess.run(command, stdin=subprocess.DEVNULL, capture_output=True, text=True)
