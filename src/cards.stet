@@ -8,7 +8,8 @@ pub table Suit | symbol: Str | last_digit: Int {
   diamonds     | "♦"         | 8
 }
 
-pub type TwoDigits = Int where 0 <= it <= 99
+// This is a byte, since a search keeps millions of cards.
+pub type TwoDigits = u8 where it <= 99
 
 // A card doesn't store its century, so there's no stale year for a comparison to use.
 pub data Card { suit: Suit, digits: TwoDigits }
@@ -37,7 +38,7 @@ pub fn deck() -> List<Card> {
         cards.count_of(card) == Int(is_in_deck(card) and is_done)
       }
 
-      cards.push(Card { suit, digits: decade * 10 + suit.last_digit })
+      cards.push(Card { suit, digits: u8(decade * 10 + suit.last_digit) })
     }
   }
 

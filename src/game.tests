@@ -7,7 +7,7 @@ pub fn card(digits: cards.TwoDigits) -> Card {
 }
 
 fn pile(years: Str) -> List<Card> {
-  years.words().map(word => card(word.to_int() else panic("not a year")))
+  years.words().map(word => card(u8(word.to_int() else panic("not a year"))))
 }
 
 // A position such as "91 61 | 73 | | 08", in which the cards that aren't named have been filed.

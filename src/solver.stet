@@ -269,7 +269,7 @@ fn fingerprint(position: Game) -> List<u8> {
     invariant bytes
       == [u8(position.holds_left)] + position.columns[..at].flat_map(done => pile_key(done))
 
-    for card in pile { bytes.push(u8(card.digits)) }
+    for card in pile { bytes.push(card.digits) }
     bytes.push(end_of_column)
   }
 

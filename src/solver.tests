@@ -185,5 +185,6 @@ test "a search takes under 1,000 bytes for each position that it may try" (
 }
 
 test "a search is as small where each position has many moves" {
-  expect_small_search(deals.deal(361_273).with_holds(0))
+  (number, holds) = each((361_273, 0), (862_802, 2))
+  expect_small_search(deals.deal(number).with_holds(holds))
 }

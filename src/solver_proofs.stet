@@ -2,7 +2,7 @@
 // has seen, and none of them has a card to file.
 part of solver
 
-spec fn pile_key(pile: [Card]) -> [u8] { pile.map(card => u8(card.digits)) + [100] }
+spec fn pile_key(pile: [Card]) -> [u8] { pile.map(card => card.digits) + [100] }
 
 // What `fingerprint` returns.
 spec fn key_of(position: Game) -> [u8] {
