@@ -81,5 +81,5 @@ None.
   the game within half a second, and drops the keys that are waiting.
 - The rules page and a small window ignore both t and Enter.
 - A window that's too small takes no moves until it's enlarged.
-- It exits with 0 after quitting, 130 after Ctrl-C, 1 without a terminal, and 2 for a bad deal number,
-  a bad or missing number of holds, or a deal that's refused.
+- It exits with 0 after quitting, 130 after Ctrl-C, 1 without a terminal or with its input or output
+  redirected, and 2 for a bad deal number, a bad or missing number of holds, or a deal that's refused.

@@ -28,6 +28,9 @@ const screen_options = ui.Options { uses_mouse: false, uses_alt: false }
 // Takes over the terminal, runs the view until it ends, and then puts the terminal back. The deal's
 // number goes with the screen, so it's printed for a player who wants to try that deal again.
 fn run_on_screen(edit app: App) -> ui.Ending {
+  // `full_screen` only says this of redirected output.
+  if not Terminal.is_terminal(:input) { fail terminal.NoTerminal {} }
+
   (ending, received) = terminal.full_screen(time_to_stop, screen => with ScreenIo = screen.io() {
     palette = ScreenIo.palette()
     ui.run(edit app, screen_options, (edit draft, edit provider) => with ui.View = edit provider {
