@@ -1,6 +1,6 @@
 // Wins deal 1 in the built program, PROGRAM, on a terminal of its own. Then it retries the deal,
-// loses it, and wins by the way back and the tips. It wins a hard deal with no holds too, and times
-// t and Ctrl-C where the way back is long.
+// loses it, and wins by the way back and the tips. It wins hard deals with fewer holds too, and
+// times t and Ctrl-C where the way back is long.
 import exec
 import net
 import tasks
@@ -82,6 +82,13 @@ fn win_without_holds(terminal: net.Conn, edit screen: tui.Pane) {
   wait_for(terminal, edit screen, "That was deal 949, with 0 holds.")
 }
 
+fn win_by_tips(terminal: net.Conn, edit screen: tui.Pane) {
+  wait_for(terminal, edit screen, "HOLDS  2 ●●\n")
+  terminal.add("t\r".repeat(200).bytes)
+  wait_for(terminal, edit screen, "The whole deck is filed")
+  terminal.add("q".bytes)
+}
+
 fn expect_promptly(terminal: net.Conn, edit screen: tui.Pane, keys: Str, text: Str) {
   start = Clock.monotonic()
   terminal.add(keys.bytes)
@@ -90,6 +97,7 @@ fn expect_promptly(terminal: net.Conn, edit screen: tui.Pane, keys: Str, text: S
   if taken > 500ms { panic("it took {taken} to show {text}") }
 }
 
+// The last d is refused, which shows that the moves have all been played.
 fn ask_when_lost(terminal: net.Conn, edit screen: tui.Pane, keys: Str) {
   wait_for(terminal, edit screen, "Deal 126")
   terminal.add("{lost_keys.replace("v", "\x1b[B")}d".bytes)
@@ -122,6 +130,13 @@ fn main() {
     "{program} --holds 0 949",
     (terminal, edit screen) => win_without_holds(terminal, edit screen),
   )
+  for deal in [29199, 6254] {
+    run_game(
+      "{program} --holds 2 {deal}",
+      (terminal, edit screen) => win_by_tips(terminal, edit screen),
+    )
+  }
+
   run_game("{program} 126", (terminal, edit screen) => wait_while_looking(terminal, edit screen))
   run_game("{program} 126", (terminal, edit screen) => type_while_looking(terminal, edit screen))
   run_game(
