@@ -38,7 +38,11 @@ Press t for a tip. If it finds a win, it gives the first move and marks its card
 plays it. Keep following the tips and you'll win. If it finds none, it offers the way back: Enter then
 undoes your moves as far as the latest position where it does find one. It can see the stock, and it
 may miss a win, since it gives up on a position after trying 20,000 positions from it, or all that
-there are. The title bar counts the positions of this deal where t has answered.
+there are. But a move that one legal move would reverse never costs you your tip: at worst, the tip is
+to move the cards back. The title bar counts the positions of this deal where t has answered.
+
+A long way back can take some seconds, while the status line says "Looking for a win…". Ctrl-C still
+quits at once. Other keys wait for the answer, and then act in order.
 
 | Key | What it does |
 |-|-|
@@ -60,12 +64,13 @@ goes before or after the deal's number, or without one. A number has the same ca
 holds, and the tips keep to your limit.
 
 Every deal can be won with three holds, but some can't with fewer. A random deal is always one that
-can. If you name a deal, the game looks for a win in up to 200,000 positions. If it finds none, it
-says so and exits with 2:
+can. If you name a deal, the game looks for a win in up to 200,000 positions, and then does the same
+with each smaller number of holds, since a hold needn't be spent. That's how deal 239 starts with one
+hold: its tips win without it. If the game finds no win, it says so and exits with 2:
 
     wrong_century: no win found for deal 8511 with --holds 0. Try more holds, or another deal.
 
-Of the first 10,000 deals, that refuses 11 with two holds, 48 with one and 280 with none. Some of those
+Of the first 10,000 deals, that refuses 3 with two holds, 25 with one and 280 with none. Some of those
 do have a win, which takes a longer search.
 
 ## What's proved
@@ -84,7 +89,8 @@ crash or a search that never ends.
 - **Draws.** A rollover never moves a card: after a draw, each column is as it was, with one card
   added. Each draw costs either 20 years or one of the deal's holds.
 - **Holds.** A deal begins with just the holds that were asked for, and no move, tip, undo, retry or
-  new deal gives more than that. Its opening columns and its stock are the same as with three.
+  new deal gives more than that. Its opening columns and its stock are the same as with three. A
+  deal that you can name with fewer holds is never refused with more.
 - **The deck.** Each of the 40 cards is always in just one place, and there's no other card. The game
   is won, and the status line says so, exactly when all 40 are filed.
 - **Undo.** Apart from undo, the way back, a retry and a new deal, the game changes only by a legal
@@ -92,17 +98,20 @@ crash or a search that never ends.
   move changes neither the game nor what undo would bring back.
 - **Stuck.** The status line never says "Stuck" in a game that legal moves could still win. The game
   finds a dead end only if the stock is empty and no moves would let another card be filed. When it
-  finds one, it says so, unless the status line is busy with lifted cards, a refusal, t's answer or
-  the question about quitting.
+  finds one, it says so, unless the status line is busy with lifted cards, a refusal, t's search or
+  its answer, or the question about quitting.
 - **Tips.** A tip is a legal move, and Enter plays exactly that. Following the tips files the deck,
   and never passes through a position twice. That rests on a check as you play: each win is replayed
   under the real rules before any tip is taken from it. A position's tip is never lost or changed.
 - **Asking.** In an unfinished game, t gives a tip or the way back, and in a won game it does nothing.
   It puts lifted cards back, and changes neither the game nor what undo would bring back. The deal's
   count of tips goes up by one the first time that you ask in a position, and nothing else changes it.
-  With no tip or way back on offer, Enter does nothing.
+  With no tip or way back on offer, Enter does nothing. t looks in steps of at most one search, each
+  of which answers or rules out one more of your positions. That the steps go on until it has answered
+  is only tested.
 - **The way back.** It's offered only where no win has been found, though there may still be one. It
   undoes your moves as far as the latest position that has a tip, and never undoes a retry or a new deal.
+  The move that you made from there is never one that a single legal move would reverse.
 - **Quitting.** A request to quit is granted at once exactly when the game is won or has nothing to
   undo. Otherwise you're asked first, and playing on leaves everything as it was.
 - **Marks.** The code that picks the cards for ▸, for ↻ and for a highlighted century picks the ones
@@ -112,8 +121,8 @@ crash or a search that never ends.
 win, which is replayed under the real rules before you see the cards. It's proved that no deal skips
 this check, that passing it means that legal moves can file the deck, and that no number is refused
 with three holds. That the solver finds such a shuffle for each number is only tested, on some
-numbers. With fewer holds, a refusal proves nothing: deal 239 is refused with one hold, though it can
-be won with none. The solver can see the stock, so you may need undo to match it.
+numbers. With fewer holds, a refusal doesn't mean that the deal is lost, only that no win was
+found. The solver can see the stock, so you may need undo to match it.
 
 **Only tested:**
 - Which action each key takes, and that the rules page and a small window take no moves.
@@ -126,13 +135,18 @@ be won with none. The solver can see the stock, so you may need undo to match it
 - That wins are found with fewer holds, on some deals.
 - That t finds the wins that it should, and looks at each position on the way back. Its search agrees
   with a slow model late in a game, and finds a win that takes over 19,500 positions.
+- That moves which can be reversed keep a tip that t would have given, had you asked before them.
+- That how fast you type while t is looking changes nothing, with random keys, pauses and resizes.
+  That its message and Ctrl-C each take under half a second is tested on one long way back.
+- That starting or refusing a deal takes under 250 MB and five seconds, on some of the hardest known.
 - The words of t's answers, the ◄ marks and the count in the title bar, and which keys withdraw an
   answer. Whole games are won by t and Enter, and each tip is compared with what Enter then does.
 - The suits' colors, on terminals with 16 colors and with more.
-- The deal number and the holds on the command line and in the parting line, the exit codes, and
-  restoring the terminal.
+- The deal number and the holds on the command line and in the parting line, the exit codes, the
+  message for redirected input or output, and restoring the terminal.
 
 **Timed by hand:** a tip usually takes under 10 ms. The slowest position that a search for slow ones
 found took 133 ms to give up on, and the way back may spend that on each move that it looks through.
-With fewer holds, most deals start in about 10 ms. The slowest named deal that was tried took 1.7 s
-to be refused, and the largest such search took about 640 MB.
+A way back of 52 moves in a large dead end took 2.6 s. "Looking for a win…" came after 50 ms, and
+Ctrl-C took under 100 ms. With fewer holds, most deals start in about 10 ms. Of the first 30,000, with
+0, 1 and 2 holds, the slowest took 1.3 s to start or be refused, and the largest took 110 MB.
