@@ -7,8 +7,8 @@ import ./solver
 // Short enough to read out to a friend.
 const last_number = 999_999
 
-// How hard to look for a win before a deal that the player named is refused. This takes about a
-// second, and hundreds of megabytes.
+// How hard to look for a win, with each number of holds, before a deal that the player named is
+// refused. One such search takes about half a second and 100 MB.
 const opening_positions = 200_000
 
 pub type DealNumber = Int where 1 <= it <= last_number
