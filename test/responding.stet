@@ -1,0 +1,24 @@
+// Times t's message and Ctrl-C in the built program, where the way back is long.
+import ./player { Player, run_game }
+
+const time_to_respond = 500ms
+
+fn expect_promptly(edit player: Player, keys: Str, text: Str) {
+  start = Clock.monotonic()
+  player.press(keys)
+  player.wait_for(text)
+  taken = Clock.monotonic() - start
+  if taken > time_to_respond { panic("it took {taken} to show {text}") }
+}
+
+fn interrupt_while_looking(edit player: Player, keys: Str) {
+  player.lose_deal_126()
+  expect_promptly(edit player, keys, "Looking for a win…")
+  expect_promptly(edit player, "n\x03", "That was deal 126.")
+}
+
+fn main() {
+  for keys in ["t", "t\rt"] {
+    run_game(deal: 126, exit_code: 130, (edit player) => interrupt_while_looking(edit player, keys))
+  }
+}
