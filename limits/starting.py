@@ -1,5 +1,5 @@
 #!/usr/bin/env python3
-"""Measures what the built program, PROGRAM, takes to start or refuse some of the hardest deals."""
+"""Measures what PROGRAM takes to start or refuse some of the hardest deals, for test/limits.sh."""
 import os
 import resource
 import subprocess

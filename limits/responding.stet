@@ -1,5 +1,5 @@
-// Times t's message and Ctrl-C in the built program, where the way back is long.
-import ./player { Player, run_game }
+// Times t's message and Ctrl-C in PROGRAM where the way back is long, for test/limits.sh.
+import /test/player { Player, run_game }
 
 const time_to_respond = 500ms
 
