@@ -17,8 +17,18 @@ fn interrupt_while_looking(edit player: Player, keys: Str) {
   expect_promptly(edit player, "n\x03", "That was deal 126.")
 }
 
+// Each u takes a search for a dead end, so the n is still waiting when the count of tips is drawn.
+fn interrupt_keys_that_waited(edit player: Player) {
+  player.lose_deal_126()
+  player.press("t{"ru".repeat(300)}n")
+  player.wait_for("Deal 126, 1 tip")
+  expect_promptly(edit player, "\x03", "That was deal 126.")
+}
+
 fn main() {
   for keys in ["t", "t\rt"] {
     run_game(deal: 126, exit_code: 130, (edit player) => interrupt_while_looking(edit player, keys))
   }
+
+  run_game(deal: 126, exit_code: 130, play: interrupt_keys_that_waited)
 }

@@ -20,7 +20,7 @@ pub type Player { terminal: net.ConnId, screen: tui.Pane }
 // A v is the down arrow. Spaces and line breaks do nothing in the game.
 pub fn Player.press(self, keys: Str) { @terminal.add(keys.replace("v", "\x1b[B").bytes) }
 
-pub fn Player.sees(self, text: Str) -> Bool { @screen.frame(0).text().contains(text) }
+fn Player.sees(self, text: Str) -> Bool { @screen.frame(0).text().contains(text) }
 
 pub fn Player.wait_for(edit self, text: Str) {
   while not @sees(text) {

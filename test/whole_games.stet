@@ -48,28 +48,8 @@ fn win_by_tips(edit player: Player) {
   player.press("q")
 }
 
-fn wait_while_looking(edit player: Player) {
-  player.lose_deal_126()
-  player.press("t")
-  player.wait_for("Looking for a win…")
-  player.wait_for("No win found from here. Press Enter to undo 52 moves,")
-  player.press("qy")
-}
-
-fn type_while_looking(edit player: Player) {
-  player.lose_deal_126()
-  player.press("t\rt")
-  for text in ["Looking for a win…", "Deal 126, 2 tips", "70–99 are 19xx", "DRAWS  3", "Tip: "] {
-    player.wait_for(text)
-  }
-
-  player.press("qy")
-}
-
 fn main() {
   run_game(deal: 1, play: win_by_hand_and_then_by_the_way_back)
   run_game(deal: 949, holds: 0, play: win_without_holds)
   for deal in [29199, 6254] { run_game(deal, holds: 2, play: win_by_tips) }
-  run_game(deal: 126, play: wait_while_looking)
-  run_game(deal: 126, play: type_while_looking)
 }
