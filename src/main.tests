@@ -1,6 +1,7 @@
 // These tests run the real main on a fake terminal. Time is simulated, so waiting takes no time.
 import sockets { FakeSignals }
 import system { FakeEnv, FakeLog, FakeStdin, FakeStdout }
+import tasks
 import unix { FakeTerminal }
 import extra/tui
 import ./cards { Suit }
@@ -19,18 +20,19 @@ fn deal_on_screen() -> Text {
   rest[..rest.skip(0, ascii_set("0123456789"))]
 }
 
-// What was drawn on the game's screen, and what was printed once the shell's was back.
-fn drawn_and_printed() -> (Text, Text) {
-  output = Stdout.out.utf8_lossy()
-  (drawn, some(printed)) = output.cut_text("\x1b[?1049l") else panic("the screen wasn't restored")
-  (drawn, printed)
+const leave_full_screen = "\x1b[?1049l"
+
+// What was printed once the shell's screen was back.
+fn parting_line() -> Text {
+  Stdout.out.utf8_lossy().cut_text(leave_full_screen).1 else panic("the screen wasn't restored")
 }
 
-fn parting_line() -> Text { drawn_and_printed().1 }
-
+// The game's screen when it was left for good. Ctrl-Z leaves it too, but only for a while.
 fn last_screen() -> tui.Frame {
+  output = Stdout.out.utf8_lossy()
+  stretches = output.split_text(leave_full_screen).list()
   var pane = tui.Pane.new(80, 24, 0)
-  _ = pane.push(drawn_and_printed().0.bytes)
+  _ = pane.push(stretches[..stretches.size - 1].join(leave_full_screen).bytes)
   pane.frame(0)
 }
 
@@ -55,7 +57,7 @@ test "Ctrl-C never asks, and isn't a success, even during the question" {
 test "with nothing to undo, q quits at once and names the deal" {
   run_as_written()
   Env.arguments = ["1"]
-  Stdin.after(1s, each("q", "duq"))
+  Stdin.after(1s, each("q", "duq", "\x04\x06\x0e\x14DFNTQq"))
   expect main() == 0 and parting_line() == "That was deal 1.\n"
 }
 
@@ -250,4 +252,43 @@ test "--help tells of --holds" {
   var help = List<LogLine>()
   _ = cli.parse<Options>("wrong_century", ["--help"]) catch e { help = e.help }
   expect help.any(line => "{line}".contains("--holds N  how many holds each deal begins with"))
+}
+
+// Plays deal 1, and returns its last screen. Something else wipes the terminal between the two
+// lots of keys.
+fn screen_after_wipe(before: Str, after: Str) -> Screen {
+  set_arguments("1")
+  Stdin.after(1s, before)
+  Stdin.after(3s, after)
+  Stdin.after(4s, "\x03")
+  (code, _) = tasks.all(
+    () => main(),
+    () => {
+      _ = tasks.sleep(2s)
+      Stdout.out = []
+    },
+  )
+
+  expect code == 130
+  Screen.of(last_screen())
+}
+
+test "Ctrl-L draws the whole screen again, and so does resuming after Ctrl-Z" {
+  run_as_written()
+  set_arguments("1")
+  Stdin.after(1s, "d3")
+  Stdin.after(2s, "\x03")
+  expect main() == 130 and last_screen().text().contains("\n1 card lifted.")
+  whole = Screen.of(last_screen())
+  expect screen_after_wipe("d3", "x") != whole
+  expect screen_after_wipe("d3", each("\x0c", "\x1a")) == whole
+}
+
+test "Ctrl-L withdraws the question, and leaves the cards lifted" {
+  run_as_written()
+  set_arguments("1")
+  Stdin.after(1s, "d3q")
+  Stdin.after(2s, "\x0c")
+  Stdin.after(3s, "\x03")
+  expect main() == 130 and last_screen().text().contains("\n1 card lifted.")
 }

@@ -751,3 +751,46 @@ test "Ctrl-Z waits for the answer too, and doesn't suspend if it withdraws the q
   expect press_in(edit session, edit state, "").text().lines()[22] == offer("3 moves")
   expect ScreenIo.suspend.calls.size == 1
 }
+
+test "the rules page gives the holds that the deal began with, even once they're spent" {
+  var state = dealt(20, holds: 2)
+  expect press(edit state, "hh?")
+    .text()
+    .contains("HOLD   Twice a deal, you can draw without moving the cutoff.")
+}
+
+test "a game's key does nothing with Ctrl, or as a capital" {
+  var session = ui.Session.new((80, 24)), state = dealt(1)
+  expect status_after(edit state, "")
+    == "Build each suit from late to early, and file its earliest year ▸ first."
+  screen = Screen.of(press_in(edit session, edit state, ""))
+
+  // These begin with Ctrl-D, Ctrl-F, Ctrl-N and Ctrl-T.
+  for key in ["\x04", "\x06", "\x0e", "\x14", "D", "F", "N", "T", "Q"] {
+    expect Screen.of(press_in(edit session, edit state, key)) == screen and not session.has_quit()
+  }
+
+  expect quits(state, "q")
+}
+
+test "the way back can end after a move that can be moved back, where the tip is to do that" {
+  set_time_limit(120s)
+  var state = dealt(949, holds: 0)
+  expect status_after(edit state, "{edge_of_the_search} 2{down}4 d t") == offer("1 move")
+  expect status_after(edit state, "{enter}t")
+    == "Tip: move 2 cards from column 4 to column 2. Press Enter to play it."
+  expect title_after(edit state, "") == "Deal 949, 2 tips"
+}
+
+test "a win stays on the screen whatever move is tried, and after u there's a tip again" {
+  set_time_limit(120s)
+  var state = dealt(239, holds: 1)
+  expect_tips_to_win(edit state)
+  expect status_after(edit state, "")
+    == "The whole deck is filed, in 2090, with 1 hold to spare. Press n to deal again."
+  won = Screen.of(press(edit state, ""))
+  for key in ["d", "h", "f", "1"] { expect Screen.of(press(edit state, key)) == won }
+  expect status_after(edit state, "u") == "Undone."
+  expect press(edit state, "").text().contains("FILED  39 of 40")
+  expect status_after(edit state, "t") == "Tip: file ♣ 2146 from column 1. Press Enter to play it."
+}
