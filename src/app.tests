@@ -1,5 +1,6 @@
 import random
 import ./deals { numbered }
+import ./game { shift }
 
 pub fn dealt(number: DealNumber, holds: game.Holds = 3) -> App { App.new(numbered(number, holds)) }
 
@@ -14,6 +15,18 @@ pub fn after_asking(state: App) -> App {
   asked.ask()
   while asked.notice is :looking { asked.ask() }
   asked
+}
+
+// `follow_tip` asks for a tip and plays it. That has to file the deck, without passing through a
+// position twice. Returns how many tips it took.
+pub fn expect_tips_to_win(edit state: App, follow_tip: fn(edit App)) -> ignorable Size {
+  var seen = Set<game.Layout>()
+  while state.game.filed.size < 40 {
+    expect seen.add(state.game.layout())
+    follow_tip(edit state)
+  }
+
+  seen.size
 }
 
 test "undo takes back each move in turn, with its cutoff and its hold" (moves: List<Move>) {
@@ -87,12 +100,11 @@ fn expect_rescue_from_careless_play(deal: Frozen<Deal>) {
     expect state == by_hand
   }
 
-  var seen = Set<([List<Card>; 4], Int)>()
-  while state.game.filed.size < 40 {
-    state = after_asking(state)
-    expect state.notice is :tip(_) and seen.add((state.game.columns, state.game.stock.size))
-    state.accept()
-  }
+  expect_tips_to_win(edit state, (edit now) => {
+    now = after_asking(now)
+    expect now.notice is :tip(_)
+    now.accept()
+  })
 }
 
 test "after careless play, asking costs nothing, and the answers lead to a win" (
@@ -115,9 +127,9 @@ fn harmless_moves(position: Game) -> List<Move> {
     for count in 1..=position.columns[from].size {
       for to in 0..4 {
         var played = copy position
-        played.play(:shift(Shift { from, count, to })) catch _ { continue }
-        played.play(:shift(Shift { from: to, count, to: from })) catch _ { continue }
-        moves.push(:shift(Shift { from, count, to }))
+        played.play(shift(from, count, to)) catch _ { continue }
+        played.play(shift(to, count, from)) catch _ { continue }
+        moves.push(shift(from, count, to))
       }
     }
   }

@@ -1,7 +1,9 @@
 // These read the columns off the screen after every key, and compare them with the position.
-import ./app { dealt, playing }
+import ./app { dealt, expect_tips_to_win, playing }
+import ./game { long_column }
 import ./screens {
-  Screen, Shot, Tour, counted_year, enter, goes_on, is_next_to_file, press, tall_window, up,
+  Screen, Shot, Tour, counted_name, counted_year, enter, goes_on, is_next_to_file, press,
+  tall_window, up,
 }
 
 const heading_row = 2
@@ -27,7 +29,7 @@ fn expected_face(shown: Game, pile: [Card], at: Int) -> Text {
   (left, fill, right) = if is_in_run { ("│", " ", "│") } else { ("╭", "─", "╮") }
   due = if is_next_to_file(card, shown) { "▸" } else { fill }
   will_roll = not shown.stock.is_empty() and counted_year(card, shown.cutoff + 20) != year
-  "{left}{due}{card.suit.symbol} {year} {if will_roll { "↻" } else { fill }}{right}"
+  "{left}{due}{counted_name(card, shown)} {if will_roll { "↻" } else { fill }}{right}"
 }
 
 test "each card shows its year, its run's box, ▸ if it's due and ↻ if the next draw rolls it" {
@@ -90,8 +92,7 @@ test "just the lifted cards are highlighted, and the centuries that the last dra
 }
 
 test "a long column shows the rows that it's scrolled to, and counts the cards above them" {
-  years = cards.deck().map(card => "{card.digits}")
-  start = playing(game.position("{years[..25].join(" ")} | {years[25..30].join(" ")} ||"))
+  start = playing(long_column(25, beside: 5))
   var whole = copy start, state = copy start
   full = Screen.of(press(edit whole, "", tall_window))
   scrolled = each(0..=8)
@@ -143,19 +144,18 @@ fn marked_faces(screen: Screen) -> List<Text> {
 
 test "◄ marks just the cards that Enter takes from their column, and they don't look lifted" {
   var state = dealt(each(1, 590))
-  while not state.game.is_won() {
-    before = copy state.game
-    screen = Screen.of(press(edit state, "1t", (79, 22)))
+  expect_tips_to_win(edit state, (edit now) => {
+    before = copy now.game
+    screen = Screen.of(press(edit now, "1t", (79, 22)))
     expect screen.rows.all(cells => cells.all(cell => not cell.style.reverse))
-    expect marked_faces(Screen.of(press(edit state, enter))).is_empty()
+    expect marked_faces(Screen.of(press(edit now, enter))).is_empty()
     var taken = List<Card>()
     for column, pile in before.columns {
-      taken += pile.filter(card => not state.game.columns[column].has(card))
+      taken += pile.filter(card => not now.game.columns[column].has(card))
     }
 
-    expect marked_faces(screen)
-      == taken.map(card => "{card.suit.symbol} {counted_year(card, before.cutoff)}")
-  }
+    expect marked_faces(screen) == taken.map(card => counted_name(card, before))
+  })
 }
 
 test "the mark goes with its tip, and the way back has none" {

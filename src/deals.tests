@@ -1,4 +1,4 @@
-import ./game { position }
+import ./game { files_the_deck, position }
 
 pub fn numbered(number: DealNumber, holds: Holds = 3) -> Frozen<Deal> {
   Deal.find(number, holds) else panic("no win was found")
@@ -6,9 +6,7 @@ pub fn numbered(number: DealNumber, holds: Holds = 3) -> Frozen<Deal> {
 
 test "a deal holds the whole deck, and can be won" (number: DealNumber) {
   found = numbered(number)
-  var played = copy found.opening
-  for move in found.win { played.play(move) }
-  expect played.filed.size == 40 and Set.of(played.filed) == Set.of(cards.deck())
+  expect files_the_deck(found.opening, found.win)
 }
 
 test "the replay rejects moves that are illegal or that stop short" {
@@ -31,11 +29,9 @@ test "a random deal has its number's cards, and can be won with the holds that w
     found = Deal.random(holds)
     expect found == numbered(found.number, holds)
     full = deal(found.number)
-    var played = copy found.opening
-    expect played.columns == full.columns and played.stock == full.stock
-    expect played.holds_left == holds and found.win.count(move => move is :hold) <= holds
-    for move in found.win { played.play(move) }
-    expect played.filed.size == 40
+    expect found.opening.columns == full.columns and found.opening.stock == full.stock
+    expect found.opening.holds_left == holds and found.win.count(move => move is :hold) <= holds
+    expect files_the_deck(found.opening, found.win)
   }
 }
 

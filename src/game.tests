@@ -27,7 +27,26 @@ pub fn position(columns: Str, stock: Str = "", cutoff: Cutoff = 2050) -> Game {
   }
 }
 
-fn shift(from: Column, count: Size, to: Column) -> Move { :shift(Shift { from, count, to }) }
+pub fn years_of(named: [Card]) -> Text { named.map(each_card => "{each_card.digits}").join(" ") }
+
+// The first `size` cards of the deck are in the first column. The next are beside it, and then come
+// those of the stock.
+pub fn long_column(size: Size, beside: Size = 0, in_stock: Size = 0) -> Game {
+  deck = cards.deck()
+  rest = deck[size..]
+  position(
+    "{years_of(deck[..size])} | {years_of(rest[..beside])} ||",
+    stock: years_of(rest[beside..beside + in_stock]),
+  )
+}
+
+pub fn files_the_deck(start: Game, moves: [Move]) -> Bool {
+  var played = copy start
+  for move in moves { played.play(move) }
+  played.filed.size == 40 and Set.of(played.filed) == Set.of(cards.deck()) and played.is_won()
+}
+
+pub fn shift(from: Column, count: Size, to: Column) -> Move { :shift(Shift { from, count, to }) }
 
 test "a deal has three cards in each column, and the rest in the stock" {
   game = Game.new(cards.deck())

@@ -14,6 +14,9 @@ with Env = FakeEnv.new(),
   Stdout, Console = FakeStdout.new(),
   Terminal = FakeTerminal.new()
 
+// An empty line is one empty argument.
+fn set_arguments(line: Str) { Env.arguments = line.split(' ').map(word => copy word) }
+
 fn deal_on_screen() -> Text {
   output = Stdout.out.utf8_lossy()
   rest = output.cut_text("Deal ").1 else panic("no deal is shown")
@@ -48,7 +51,7 @@ test "q and then y quits, and the terminal is put back" {
 
 test "Ctrl-C never asks, and isn't a success, even during the question" {
   run_as_written()
-  Env.arguments = ["1"]
+  set_arguments("1")
   Stdin.after(1s, "{each("", "d", "dq")}\x03")
   expect main() == 130 and Terminal.mode is :normal
   expect parting_line() == "That was deal 1.\n"
@@ -56,14 +59,14 @@ test "Ctrl-C never asks, and isn't a success, even during the question" {
 
 test "with nothing to undo, q quits at once and names the deal" {
   run_as_written()
-  Env.arguments = ["1"]
+  set_arguments("1")
   Stdin.after(1s, each("q", "duq", "\x04\x06\x0e\x14DFNTQq"))
   expect main() == 0 and parting_line() == "That was deal 1.\n"
 }
 
 test "asking for a tip leaves nothing to undo, so q still quits at once" {
   run_as_written()
-  Env.arguments = ["20"]
+  set_arguments("20")
   Stdin.after(1s, "t")
   Stdin.after(2s, "q")
   expect main() == 0 and parting_line() == "That was deal 20.\n"
@@ -72,7 +75,7 @@ test "asking for a tip leaves nothing to undo, so q still quits at once" {
 
 test "Ctrl-C doesn't wait for t's answer, or for the keys behind it" {
   run_as_written()
-  Env.arguments = ["15"]
+  set_arguments("15")
   Stdin.after(1s, "ddddddd tn\x03")
   expect main() == 130 and Terminal.mode is :normal
   expect parting_line() == "That was deal 15.\n" and not Stdout.out.contains("No win found")
@@ -80,14 +83,14 @@ test "Ctrl-C doesn't wait for t's answer, or for the keys behind it" {
 
 test "quitting waits for t's answer, and no key acts after it" {
   run_as_written()
-  Env.arguments = ["15"]
+  set_arguments("15")
   Stdin.after(1s, "ddddddd t{each("qy", "\ruuuuq")}nn")
   expect main() == 0 and parting_line() == "That was deal 15.\n"
 }
 
 test "after a new deal, the parting line names the one that the title bar last showed" {
   run_as_written()
-  Env.arguments = ["1"]
+  set_arguments("1")
   (key, code) = each(("y", 0), ("\x03", 130))
   Stdin.after(1s, "dnq")
   Stdin.after(2s, key)
@@ -100,14 +103,14 @@ test "after a new deal, the parting line names the one that the title bar last s
 
 test "after a new deal is undone, the parting line names the first" {
   run_as_written()
-  Env.arguments = ["1"]
+  set_arguments("1")
   Stdin.after(1s, "dnuqy")
   expect main() == 0 and parting_line() == "That was deal 1.\n"
 }
 
 test "q asks in a window that has shrunk over the rules, and Ctrl-C then names the deal" {
   run_as_written()
-  Env.arguments = ["1"]
+  set_arguments("1")
   (Terminal.columns, Terminal.rows) = (79, 22)
   Stdin.after(1s, "d?q\x1b")
   Terminal.after(2s, 70, 10)
@@ -133,20 +136,20 @@ test "it says so if there's no terminal" {
 }
 
 test "a bad deal number exits with 2, and no game starts" {
-  Env.arguments = each("0", "1000000", "-1", "1.5", "one", "1 2").words().map(word => copy word)
+  set_arguments(each("0", "1000000", "-1", "1.5", "one", "1 2"))
   expect main() == 2 and Log.lines.any(line => line.starts_with("wrong_century: "))
   expect Stdout.out.is_empty()
 }
 
 test "an empty argument is a bad deal number, and doesn't start a random deal" {
-  Env.arguments = [""]
+  set_arguments("")
   expect main() == 2 and Stdout.out.is_empty()
 }
 
 test "the first and the last deal numbers are played" {
   run_as_written()
   number = each("1", "999999")
-  Env.arguments = [number]
+  set_arguments(number)
   Stdin.after(1s, "q")
   expect main() == 0 and deal_on_screen() == number
 }
@@ -170,7 +173,7 @@ test "Esc and a quick second key are two keys" {
 
 // Draws once in deal 1, and checks the colors that reach the terminal. These are for ♠, ♥, ♣ and ♦.
 fn expect_suit_colors(expected: [tui.Color; 4]) {
-  Env.arguments = ["1"]
+  set_arguments("1")
   Stdin.after(1s, "d")
   Stdin.after(2s, "\x03")
   expect main() == 130
@@ -203,8 +206,6 @@ test "with more colors, the suits have their hues from the palette of 256" {
   Env.vars[name] = value
   expect_suit_colors([:numbered(33), :numbered(197), :numbered(35), :numbered(172)])
 }
-
-fn set_arguments(line: Str) { Env.arguments = line.words().map(word => copy word) }
 
 test "with fewer than three holds, the parting line says how many the deal began with" {
   run_as_written()

@@ -40,6 +40,22 @@ pub fn press(edit state: App, keys: Str, size: (Int, Int) = (80, 24)) -> Frame {
   press_in(edit session, edit state, keys)
 }
 
+pub fn status_of(frame: Frame) -> Text { frame.text().lines()[frame.rows - 2] }
+
+// The right end of the title bar, as in "Deal 20, 1 tip".
+pub fn title_of(frame: Frame) -> Text {
+  frame.text().lines()[0].trim_prefix("The Wrong Century Patience").trim()
+}
+
+pub fn status_after(edit state: App, keys: Str) -> Text { status_of(press(edit state, keys)) }
+
+pub fn title_after(edit state: App, keys: Str) -> Text { title_of(press(edit state, keys)) }
+
+// In a long line of keys, v stands for the down arrow.
+pub fn with_arrows(keys: Str) -> Text { keys.replace("v", down) }
+
+pub fn key_list(keys: Str) -> List<Text> { keys.words().map(key => copy key) }
+
 // The keys for a move, which lift the whole run and then put back what's to stay.
 pub fn keys_for(start: Game, move: Move) -> List<Text> {
   match move {
@@ -59,6 +75,11 @@ pub fn counted_year(card: Card, cutoff: Int) -> Int {
   var year = cutoff
   while year % 100 != card.digits { year += 1 }
   year
+}
+
+// A card's face, as in "♠ 1961".
+pub fn counted_name(card: Card, shown: Game) -> Text {
+  "{card.suit.symbol} {counted_year(card, shown.cutoff)}"
 }
 
 pub fn goes_on(card: Card, below: Card, cutoff: Int) -> Bool {
@@ -124,7 +145,7 @@ fn winning_keys(number: DealNumber) -> List<Text> {
 }
 
 fn idle_keys(seed: Int) -> List<Text> {
-  keys = "1 2 3 4 1 2 3 4 1 2 3 4 f f d d h u {up} {down} \x1b".words().map(key => copy key)
+  keys = key_list("1 2 3 4 1 2 3 4 1 2 3 4 f f d d h u {up} {down} \x1b")
   var rng = random.new(seed)
   List.filled_by(100, _ => keys[rng.below(keys.size)])
 }
@@ -134,8 +155,7 @@ pub type Tour = every_cutoff | a_win | aimless
 // The screens of a few games. Between them they reach every cutoff, and every kind of mark.
 pub fn Tour.shots(self) -> List<Shot> {
   match self {
-    :every_cutoff =>
-      shots(2, "d d d d d d d d u u r h h h h d d d d n".words().map(key => copy key))
+    :every_cutoff => shots(2, key_list("d d d d d d d d u u r h h h h d d d d n"))
     :a_win => shots(3, winning_keys(3))
     :aimless => shots(4, idle_keys(1) + ["r"] + idle_keys(2))
   }

@@ -1,13 +1,11 @@
 import random
 import tasks
 import ./deals
-import ./game { position }
+import ./game { files_the_deck, position, shift, years_of }
 
 test "it digs out a buried card" {
-  var played = position("51 91 61 | 53 71 | 56 63 | 58 66")
-  moves = solve(played) else panic("it's solvable")
-  for move in moves { played.play(move) }
-  expect played.is_won()
+  start = position("51 91 61 | 53 71 | 56 63 | 58 66")
+  expect solve(start) is some(moves) and files_the_deck(start, moves)
 }
 
 test "it finds nothing where no card can move" {
@@ -43,7 +41,7 @@ fn dead_end_size(start: Game) -> Int? {
       for count in 1..=current.columns[from].size {
         for to in 0..4 {
           var next = copy current
-          next.play(:shift(Shift { from, count, to })) catch _ { continue }
+          next.play(shift(from, count, to)) catch _ { continue }
           if seen.add(next.columns) { reached.push(next) }
         }
       }
@@ -96,7 +94,7 @@ fn has_a_win(start: Game) -> Bool {
   var moves: List<Move> = [:draw, :hold]
   for from in 0..4 {
     for count in 1..=10 {
-      for to in 0..4 { moves.push(:shift(Shift { from, count, to })) }
+      for to in 0..4 { moves.push(shift(from, count, to)) }
     }
   }
 
@@ -117,19 +115,13 @@ fn has_a_win(start: Game) -> Bool {
   false
 }
 
-fn files_the_deck(start: Game, moves: [Move]) -> Bool {
-  var played = copy start
-  for move in moves { played.play(move) }
-  played.filed.size == 40
-}
-
 // Some of the deck, with up to two draws to come.
 fn late_game(seed: Int) -> Game {
   var rng = random.new(seed), order = cards.deck(), piles = List.filled(4, Text())
   rng.shuffle(edit order)
   for card in order[..12 + rng.below(12)] { piles[rng.below(4)] += " {card.digits}" }
   draws = rng.below(3)
-  stock = order.last_items(4 * draws).map(card => "{card.digits}").join(" ")
+  stock = years_of(order.last_items(4 * draws))
   position(piles.join("|"), stock: stock, cutoff: 2030 + 20 * (rng.below(4) - draws))
 }
 
@@ -152,9 +144,7 @@ test "late in a game, the search finds a win exactly when a slow model does" {
 
 test "no win is found where a slow model finds none, though there are draws left" {
   var lost = deals.deal(20)
-  for move in [Move.hold, :hold, :hold, :shift(Shift { from: 0, count: 1, to: 2 })] {
-    lost.play(move)
-  }
+  for move in [Move.hold, :hold, :hold, shift(0, 1, 2)] { lost.play(move) }
 
   expect not has_a_win(lost) and find_win(lost) is none
 }

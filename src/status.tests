@@ -1,6 +1,6 @@
 import ./app { playing }
-import ./game { Shift, position }
-import ./screens { Tour, counted_year, goes_on, is_next_to_file }
+import ./game { position, shift }
+import ./screens { Tour, counted_name, goes_on, is_next_to_file }
 
 fn message_after(start: Game, move: Move) -> Text {
   var state = playing(start)
@@ -10,7 +10,7 @@ fn message_after(start: Game, move: Move) -> Text {
 
 test "a refusal names the cards by their full years" {
   start = position("01 | 91 | 73 |", stock: "53 56 58 63")
-  expect message_after(start, :shift(Shift { from: 0, count: 1, to: 1 }))
+  expect message_after(start, shift(0, 1, 1))
     == "♠ 2101 can't go on ♠ 2091. It needs a later year of its own suit."
   expect message_after(start, :file(0)) == "♠ 2091 has to be filed before ♠ 2101."
   expect message_after(start, :file(2))
@@ -20,10 +20,8 @@ test "a refusal names the cards by their full years" {
 
 test "every other refusal says why" {
   start = position("51 63 | 71 ||", cutoff: 2030)
-  expect message_after(start, :shift(Shift { from: 0, count: 2, to: 2 }))
-    == "Those cards aren't in order right now."
-  expect message_after(start, :shift(Shift { from: 0, count: 1, to: 0 }))
-    == "The cards are there already."
+  expect message_after(start, shift(0, 2, 2)) == "Those cards aren't in order right now."
+  expect message_after(start, shift(0, 1, 0)) == "The cards are there already."
   expect message_after(start, each(Move.draw, :hold))
     == "The stock is empty, so the calendar has stopped."
   expect message_after(position("51 |||", stock: "53 56 58 63", cutoff: 2010), :hold)
@@ -92,10 +90,6 @@ test "a player who's stuck is still told why a move was refused" {
     == "♥ 2053 has to be filed before ♥ 2063."
 }
 
-fn counted_name(card: Card, shown: Game) -> Text {
-  "{card.suit.symbol} {counted_year(card, shown.cutoff)}"
-}
-
 test "at every cutoff, filing names the card and the one that's due by today's years" {
   for shot in each(Tour.all).shots() {
     shown = shot.state.game
@@ -124,7 +118,7 @@ test "at every cutoff, a card that doesn't fit is named by today's year, and so 
       card = shown.columns[from].last() else continue
       below = shown.columns[to].last() else continue
       if goes_on(card, below, shown.cutoff) { continue }
-      expect message_after(shown, :shift(Shift { from, count: 1, to }))
+      expect message_after(shown, shift(from, 1, to))
         .starts_with("{counted_name(card, shown)} can't go on {counted_name(below, shown)}.")
     }
   }

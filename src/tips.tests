@@ -1,15 +1,12 @@
 import random
-import ./cards { Card }
 import ./deals { DealNumber }
-import ./game { Shift, position }
-
-fn shift(from: game.Column, to: game.Column) -> Move { :shift(Shift { from, count: 1, to }) }
+import ./game { position, shift }
 
 // Follows the tips, which have to win without passing through a position twice.
 fn moves_from(start: Game, book: Book) -> List<Move> {
-  var played = copy start, seen = Set<([List<Card>; 4], Int)>(), moves = List<Move>()
+  var played = copy start, seen = Set<Layout>(), moves = List<Move>()
   while played.filed.size < 40 {
-    expect seen.add((played.columns, played.stock.size))
+    expect seen.add(played.layout())
     move = book.tip(played) else panic("the tips stop short")
     played.play(move)
     moves.push(move)
@@ -39,16 +36,17 @@ test "a position has its tip whichever card was filed first" {
 test "a win that doubles back is learned without its circle" {
   start = position("61 |||")
   var book = Book.new()
-  book.learn(start, [shift(0, 1), shift(1, 0), :file(0)])
+  book.learn(start, [shift(0, 1, 1), shift(1, 1, 0), :file(0)])
   expect moves_from(start, book) == [:file(0)]
 }
 
 test "two wins that cross in opposite directions make no circle" {
   (left, right) = (position("61 |||"), position("| 61 ||"))
   var book = Book.new()
-  book.learn(left, [shift(0, 1), :file(1)])
-  book.learn(position("|| 61 |"), [shift(2, 1), shift(1, 0), :file(0)])
-  expect moves_from(left, book) == [shift(0, 1), :file(1)] and moves_from(right, book) == [:file(1)]
+  book.learn(left, [shift(0, 1, 1), :file(1)])
+  book.learn(position("|| 61 |"), [shift(2, 1, 1), shift(1, 1, 0), :file(0)])
+  expect moves_from(left, book) == [shift(0, 1, 1), :file(1)]
+    and moves_from(right, book) == [:file(1)]
 }
 
 test "a player who keeps straying from the tips leaves each earlier one as it was" {
@@ -60,7 +58,7 @@ test "a player who keeps straying from the tips leaves each earlier one as it wa
     moves = moves_from(played, book)
     given.push((played, moves))
     var strayed = copy played
-    strayed.play(shift(rng.below(4), rng.below(4))) catch _ {}
+    strayed.play(shift(rng.below(4), 1, rng.below(4))) catch _ {}
     if strayed != played and book.study(strayed) { played = strayed } else { played.play(moves[0]) }
   }
 

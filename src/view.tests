@@ -1,9 +1,9 @@
 // A Session runs the view with no terminal.
-import ./app { after_asking, dealt, playing }
-import ./cards
-import ./game { position }
+import ./app { after_asking, dealt, expect_tips_to_win, playing }
+import ./game { long_column, position, shift }
 import ./screens {
-  Screen, Tour, counted_year, down, enter, keys_for, press, press_in, tall_window, type_in, up,
+  Screen, Tour, counted_name, down, enter, key_list, keys_for, press, press_in, status_after,
+  status_of, tall_window, title_after, title_of, type_in, up, with_arrows,
 }
 import ./solver
 
@@ -144,7 +144,7 @@ test "the status line counts the lifted cards" {
 }
 
 test "even a column of the whole deck shows its uncovered end, and scrolls to its buried one" {
-  start = position("{cards.deck().map(card => "{card.digits}").join(" ")} |||")
+  start = long_column(40)
   bottom = screen_after(start, "")
   expect bottom.contains("♦ 2098") and bottom.contains("↑23") and not bottom.contains("♠ 2101")
   top = screen_after(start, up.repeat(50))
@@ -154,8 +154,7 @@ test "even a column of the whole deck shows its uncovered end, and scrolls to it
 }
 
 test "a lift, a move, undo, a fresh start or t brings the uncovered ends back into view" {
-  years = cards.deck().map(card => "{card.digits}")
-  var state = playing(position("{years[..30].join(" ")} |||", stock: years[30..34].join(" ")))
+  var state = playing(long_column(30, in_stock: 4))
   expect press(edit state, up.repeat(5)).text().contains("\n  ↓ more")
   expect not press(edit state, each("1", "d", "h", "u", "r", "n", "t"))
     .text()
@@ -164,7 +163,7 @@ test "a lift, a move, undo, a fresh start or t brings the uncovered ends back in
 }
 
 test "after the window grows, the first press of ↓ scrolls" {
-  var state = playing(position("{cards.deck().map(card => "{card.digits}").join(" ")} |||"))
+  var state = playing(long_column(40))
   _ = press(edit state, up.repeat(50))
   expect press(edit state, down, size: (80, 30)).text().contains("↑1 ")
 }
@@ -219,10 +218,11 @@ test "otherwise q asks, and y or Y quits" {
 
 test "the key that withdraws the question doesn't make its move, and y alone does nothing" {
   var session = ui.Session.new((80, 24)), state = dealt(1)
-  expect press_in(edit session, edit state, "dq").text().lines()[22] == asked
-  screen = press_in(edit session, edit state, "d").text()
+  expect status_of(press_in(edit session, edit state, "dq")) == asked
+  frame = press_in(edit session, edit state, "d")
+  screen = frame.text()
   expect state.game.cutoff == 1970 and screen.contains("DRAWS  6")
-  expect screen.lines()[22] == "1950–1969 rolled over to 2050–2069. 1 run broke."
+  expect status_of(frame) == "1950–1969 rolled over to 2050–2069. 1 run broke."
   expect press_in(edit session, edit state, "qqy").text() == screen and not session.has_quit()
   _ = press_in(edit session, edit state, "qy")
   expect session.has_quit()
@@ -243,8 +243,7 @@ fn keyboard() -> List<Text> {
 
 // A game with a rollover, lifted cards, a refusal, a scrolled column or the rules on the screen.
 fn each_game_in_progress() -> App {
-  years = cards.deck().map(card => "{card.digits}")
-  var state = playing(position("{years[..30].join(" ")} |||", stock: years[30..34].join(" ")))
+  var state = playing(long_column(30, in_stock: 4))
   _ = press(edit state, each("d", "d1", "dd", "d{up.repeat(5)}", "d1?"))
   state
 }
@@ -308,9 +307,9 @@ test "a real game's dead end of 3,089 positions is announced, before and after t
   keys = "34 13 14 13 h 13 23 d 14 23 4v2 24 h 42 4v3 34 2v1 12 h 24 2vv4 4v2 24 4vvv2 24"
     + " d 41 13 d 32 d 24 21 24"
   var state = dealt(19635)
-  expect press(edit state, keys.replace("v", down)).text().lines()[22] == stuck
-  expect press(edit state, "q").text().lines()[22] == asked
-  expect press(edit state, "u").text().lines()[22] == stuck
+  expect status_after(edit state, with_arrows(keys)) == stuck
+  expect status_after(edit state, "q") == asked
+  expect status_after(edit state, "u") == stuck
 }
 
 test "a win is stamped with the year" {
@@ -331,7 +330,7 @@ fn faces_on_screen(screen: Str, column: Int) -> List<Text> {
 
 fn expect_true_faces(screen: Str, shown: game.Game) {
   for column, pile in shown.columns {
-    expected = pile.map(card => "{card.suit.symbol} {counted_year(card, shown.cutoff)}")
+    expected = pile.map(card => counted_name(card, shown))
     expect faces_on_screen(screen, column) == expected
   }
 }
@@ -353,40 +352,13 @@ test "whatever keys are pressed, each card shows its year and no message is cut"
   choices: List<u8>,
 ) {
   set_time_limit(120s)
-  keys = [
-    "1",
-    "2",
-    "3",
-    "4",
-    "1",
-    "2",
-    "3",
-    "4",
-    "f",
-    "d",
-    "d",
-    "h",
-    "u",
-    "r",
-    "n",
-    "t",
-    enter,
-    up,
-    down,
-    "\x1b",
-  ]
+  keys = key_list("1 2 3 4 1 2 3 4 f d d h u r n t {up} {down} \x1b") + [enter]
   var state = dealt(1)
   for choice in choices {
     screen = press(edit state, keys[choice % keys.size], tall_window).text()
     expect_true_faces(screen, state.game)
     expect not screen.contains("…")
   }
-}
-
-fn status_after(edit state: App, keys: Str) -> Text { press(edit state, keys).text().lines()[22] }
-
-fn title_after(edit state: App, keys: Str) -> Text {
-  press(edit state, keys).text().lines()[0].trim_prefix("The Wrong Century Patience").trim()
 }
 
 // In deal 20 after three holds, where the other two legal moves lose.
@@ -397,13 +369,11 @@ fn move_in(tip: Str, shown: game.Game) -> game.Move {
   var named = Map<Text, game.Move>.of_pairs([("draw", :draw), ("hold", :hold)])
   for from, pile in shown.columns {
     card = pile.last() else continue
-    year = counted_year(card, shown.cutoff)
-    named["file {card.suit.symbol} {year} from column {from + 1}"] = :file(from)
+    named["file {counted_name(card, shown)} from column {from + 1}"] = :file(from)
     for count in 1..=pile.size {
       amount = if count == 1 { "1 card" } else { "{count} cards" }
       for to in 0..4 {
-        named["move {amount} from column {from + 1} to column {to + 1}"] =
-          :shift(game.Shift { from, count, to })
+        named["move {amount} from column {from + 1} to column {to + 1}"] = shift(from, count, to)
       }
     }
   }
@@ -413,28 +383,24 @@ fn move_in(tip: Str, shown: game.Game) -> game.Move {
 }
 
 test "t and Enter in turn win a deal, by the moves that the tips name" {
-  var state = dealt(each(1, 19635, 999_999)), seen = Set<([List<cards.Card>; 4], Int)>()
-  while state.game.filed.size < 40 {
-    expect seen.add((state.game.columns, state.game.stock.size))
-    move = move_in(status_after(edit state, "t"), state.game)
-    var by_hand = copy state
-    screen = press(edit by_hand, keys_for(state.game, move).join("")).text()
-    expect press(edit state, enter).text() == screen and state == by_hand
-  }
+  var state = dealt(each(1, 19635, 999_999))
+  taken = expect_tips_to_win(edit state, (edit now) => {
+    move = move_in(status_after(edit now, "t"), now.game)
+    var by_hand = copy now
+    screen = press(edit by_hand, keys_for(now.game, move).join("")).text()
+    expect press(edit now, enter).text() == screen and now == by_hand
+  })
 
-  expect title_after(edit state, "") == "Deal {state.deal.number}, {seen.size} tips"
+  expect title_after(edit state, "") == "Deal {state.deal.number}, {taken} tips"
   won = copy state
   for key in ["t", enter] {
     expect status_after(edit state, key).starts_with("The whole deck is filed") and state == won
   }
 }
 
-fn expect_tips_to_win(edit state: App) {
-  var seen = Set<game.Layout>()
-  while state.game.filed.size < 40 {
-    expect seen.add(state.game.layout()) and status_after(edit state, "t").starts_with("Tip: ")
-    _ = press(edit state, enter)
-  }
+fn press_t_and_enter(edit state: App) {
+  expect status_after(edit state, "t").starts_with("Tip: ")
+  _ = press(edit state, enter)
 }
 
 test "Enter plays a tip once, and after u the same tip is given" {
@@ -518,7 +484,7 @@ test "the way back stops at a win that the dealer's own solver misses" {
   win = "41 h 3f 31 4f 4f 42 42 4f 1vv3 31 23 42 3vvv4 43 14 1f d 4f 32 41 1f 1f 1f 14 1f 21 1f 1f"
     + " 1f 1f 21 42 24 2f 2f 42 2f 2f 14 1f 41 14 1f 31 3f 43 2f 2f 2f 2f 1f 1f 1f 1f 1f 1f 2f 3f"
     + " 3f 3f 2f 31 3f 1f 1f 1f"
-  keys = each(win.replace("v", down), "{enter}t".repeat(100))
+  keys = each(with_arrows(win), "{enter}t".repeat(100))
   expect status_after(edit state, keys).starts_with("The whole deck is filed")
 }
 
@@ -635,12 +601,12 @@ test "with no holds, every draw moves the cutoff" {
 
 test "with no holds, t and Enter in turn win, and no tip is a hold" {
   var state = dealt(each(1, 20, 33), holds: 0)
-  while state.game.filed.size < 40 {
-    expect move_in(status_after(edit state, "t"), state.game) != :hold
-    _ = press(edit state, enter)
-  }
+  expect_tips_to_win(edit state, (edit now) => {
+    expect move_in(status_after(edit now, "t"), now.game) != :hold
+    _ = press(edit now, enter)
+  })
 
-  expect press(edit state, "", size: (79, 22)).text().lines()[20]
+  expect status_of(press(edit state, "", size: (79, 22)))
     == "The whole deck is filed, in 2090, with 0 holds to spare. Press n to deal again."
 }
 
@@ -667,7 +633,7 @@ test "a deal that starts with fewer holds starts with more, and its tips win" {
     expect faces_on_screen(opening, 0).join(" ") == "♣ 1966 ♥ 1973 ♣ 1976"
   }
 
-  expect_tips_to_win(edit state)
+  expect_tips_to_win(edit state, press_t_and_enter)
 }
 
 // In deal 949 with no holds, t's search finds a win after these, but not a move further on.
@@ -676,10 +642,10 @@ const edge_of_the_search = "32 43 42 43"
 test "after moves that can be moved back, t gives a tip, and the tips win" {
   set_time_limit(120s)
   var state = dealt(949, holds: 0)
-  keys = edge_of_the_search + each("2v4", "3v4", "2v4 4v2").replace("v", down)
+  keys = edge_of_the_search + with_arrows(each("2v4", "3v4", "2v4 4v2"))
   expect status_after(edit state, "{keys}t").starts_with("Tip: ")
   expect title_after(edit state, "") == "Deal 949, 1 tip"
-  expect_tips_to_win(edit state)
+  expect_tips_to_win(edit state, press_t_and_enter)
 }
 
 test "moving cards there and back brings the same tip again, and counts each position once" {
@@ -694,9 +660,9 @@ test "moving cards there and back brings the same tip again, and counts each pos
 
 test "t says that it's looking, even when stuck, and counts the tip once it has answered" {
   var session = ui.Session.new((80, 24)), state = dealt(15)
-  lines = type_in(edit session, edit state, "ddddddd1t").text().lines().map(line => copy line)
-  expect lines[22] == "Looking for a win…" and lines[0].ends_with("Deal 15")
-  expect press_in(edit session, edit state, "").text().lines()[22] == offer("3 moves")
+  frame = type_in(edit session, edit state, "ddddddd1t")
+  expect status_of(frame) == "Looking for a win…" and title_of(frame) == "Deal 15"
+  expect status_of(press_in(edit session, edit state, "")) == offer("3 moves")
   expect title_after(edit state, "") == "Deal 15, 1 tip" and session.next_timeout() is none
 }
 
@@ -748,7 +714,7 @@ test "Ctrl-Z waits for the answer too, and doesn't suspend if it withdraws the q
   ScreenIo.suspend.answer_next(:resumed)
   _ = type_in(edit session, edit state, "ddddddd t q\x1a \x1a")
   expect ScreenIo.suspend never called
-  expect press_in(edit session, edit state, "").text().lines()[22] == offer("3 moves")
+  expect status_of(press_in(edit session, edit state, "")) == offer("3 moves")
   expect ScreenIo.suspend.calls.size == 1
 }
 
@@ -785,7 +751,7 @@ test "the way back can end after a move that can be moved back, where the tip is
 test "a win stays on the screen whatever move is tried, and after u there's a tip again" {
   set_time_limit(120s)
   var state = dealt(239, holds: 1)
-  expect_tips_to_win(edit state)
+  expect_tips_to_win(edit state, press_t_and_enter)
   expect status_after(edit state, "")
     == "The whole deck is filed, in 2090, with 1 hold to spare. Press n to deal again."
   won = Screen.of(press(edit state, ""))
