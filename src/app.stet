@@ -1,7 +1,6 @@
 // The state of the interface, and what the player can do to it.
 part app_rules
 
-import extra/tui
 import ./cards { Card, Cutoff }
 import ./deals { Deal, DealNumber }
 import ./game { Column, Game, Move, Refusal, Shift, column_count, follows, is_legal, is_outcome }
@@ -10,9 +9,6 @@ import ./tips { Book }
 
 // The cards that the player has lifted. They stay in their column until they're placed.
 pub data Hand { column: Column, count: Size }
-
-// A key, and the size of the window when it was pressed.
-pub data Press { key: tui.Key, mods: tui.Mods, columns: Size, rows: Size }
 
 // What the last key did.
 pub type Notice =
@@ -53,8 +49,6 @@ pub type App {
   history: List<Frozen<Snapshot>> = [],
   // These are shared too. Each deal has its own, so a random one can't change another's tips.
   books: Map<DealNumber, Frozen<Book>> = Map(),
-  // The keys that are waiting for t's answer, or for their turn after it.
-  waiting: Deque<Press> = Deque(),
 }
   // The search's verdict can't outlast the position that it was about.
   claim @is_stuck == solver.is_dead_end(@game)
@@ -283,18 +277,6 @@ fn App.rewind(edit self, moves: Size) {
   @is_stuck = solver.is_dead_end(@game)
   @scroll = 0
 }
-
-// Whether a key that's pressed now has to wait.
-pub fn App.is_busy(self) -> Bool { @notice is :looking or not @waiting.is_empty() }
-
-pub fn App.keep_key(edit self, pressed: Press) { @waiting.push_back(pressed) }
-
-// The key that has waited longest, once t has answered.
-pub fn App.next_key(edit self) -> Press? {
-  if @notice is :looking { none } else { @waiting.pop_front() }
-}
-
-pub fn App.drop_keys(edit self) { @waiting.clear() }
 
 // Looks for a win, and answers with its first move, or else with the way back to one. If its one
 // search finds none, it leaves the notice `:looking`, and has to be called again.

@@ -7,9 +7,9 @@ import screen_io { ScreenIo }
 import terminal
 import extra/term_ui as ui
 import ./app { App }
+import ./controls { Controls }
 import ./deals { Deal, DealNumber }
 import ./game { Holds, max_holds }
-import ./view
 
 // A game of patience in which the years keep changing century.
 data Options {
@@ -25,22 +25,25 @@ const time_to_stop = 5s
 // The game is played by single keys, so Esc and a quick second key are two keys, and not Alt.
 const screen_options = ui.Options { uses_mouse: false, uses_alt: false }
 
-// Takes over the terminal, runs the view until it ends, and then puts the terminal back. The deal's
+// All that lasts from one key to the next.
+data State { app: App, controls: Controls }
+
+// Takes over the terminal, runs the game until it ends, and then puts the terminal back. The deal's
 // number goes with the screen, so it's printed for a player who wants to try that deal again.
-fn run_on_screen(edit app: App) -> ui.Ending {
+fn run_on_screen(edit state: State) -> ui.Ending {
   // `full_screen` only says this of redirected output.
   if not Terminal.is_terminal(:input) { fail terminal.NoTerminal {} }
 
   (ending, received) = terminal.full_screen(time_to_stop, screen => with ScreenIo = screen.io() {
     palette = ScreenIo.palette()
-    ui.run(edit app, screen_options, (edit draft, edit provider) => with ui.View = edit provider {
-      view.show(edit draft, palette)
+    ui.run(edit state, screen_options, (edit draft, edit provider) => with ui.View = edit provider {
+      draft.controls.run_pass(edit draft.app, palette)
     })
   })
 
   match received {
     some(signal) => Signals.exit_with_signal(signal)  // This happens once main has returned.
-    none => Console.print(farewell(app))
+    none => Console.print(farewell(state.app))
   }
 
   ending
@@ -65,8 +68,8 @@ fn main() -> u8 {
     some(number) => Deal.find(number, options.holds) else return refuse(number, options.holds)
   }
 
-  var app = App.new(deal)
-  ending = run_on_screen(edit app) catch e {
+  var state = State { app: App.new(deal), controls: Controls.new() }
+  ending = run_on_screen(edit state) catch e {
     return io.report(1, "wrong_century: can't use the terminal: {e}")
   }
 

@@ -1,14 +1,14 @@
-// Helpers that play games through the view, and keep each screen with its styles. They also work
+// Helpers that play games by their keys, and keep each screen with its styles. They also work
 // out what the screen ought to say, slowly, and without the code that draws it.
 import random
 import extra/term_ui as ui
 import extra/tui { Frame, Style }
 import ./app { App, dealt }
 import ./cards { Card }
+import ./controls { Controls }
 import ./deals { DealNumber }
 import ./game { Game, Move }
 import ./solver
-import ./view
 
 pub const up = "\x1b[A"
 pub const down = "\x1b[B"
@@ -17,27 +17,40 @@ pub const enter = "\r"
 // Tall enough for a column of the whole deck.
 pub const tall_window = (80, 47)
 
+// A window with no terminal. It keeps the keys that are waiting, and whether the game has quit.
+pub data Session { window: ui.Session, controls: Controls }
+
+pub fn Session.new(size: (Int, Int) = (80, 24)) -> Session {
+  Session { window: ui.Session.new(size), controls: Controls.new() }
+}
+
+pub fn Session.has_quit(self) -> Bool { @window.has_quit() }
+
+pub fn Session.resize(edit self, size: (Int, Int)) { @window.resize(size) }
+
 // This doesn't wait for t's answer.
-pub fn type_in(edit session: ui.Session, edit state: App, keys: Str) -> Frame {
-  session.send_keys(keys)
-  session.render((edit provider) => with ui.View = edit provider {
-    view.show(edit state, :ansi256)
+pub fn Session.type_in(edit self, edit state: App, keys: Str) -> Frame {
+  @window.send_keys(keys)
+  @window.render((edit provider) => with ui.View = edit provider {
+    @controls.run_pass(edit state, :ansi256)
   })
 }
 
-pub fn press_in(edit session: ui.Session, edit state: App, keys: Str) -> Frame {
-  var frame = type_in(edit session, edit state, keys)
-  while state.is_busy() {
-    session.advance(1ms)
-    frame = type_in(edit session, edit state, "")
-  }
+// Gives t time to look one position further back.
+pub fn Session.tick(edit self, edit state: App) -> Frame {
+  @window.advance(1ms)
+  @type_in(edit state, "")
+}
 
+pub fn Session.press(edit self, edit state: App, keys: Str) -> Frame {
+  var frame = @type_in(edit state, keys)
+  while @controls.is_busy(state) { frame = @tick(edit state) }
   frame
 }
 
 pub fn press(edit state: App, keys: Str, size: (Int, Int) = (80, 24)) -> Frame {
-  var session = ui.Session.new(size)
-  press_in(edit session, edit state, keys)
+  var session = Session.new(size)
+  session.press(edit state, keys)
 }
 
 pub fn status_of(frame: Frame) -> Text { frame.text().lines()[frame.rows - 2] }

@@ -1,11 +1,10 @@
-// The layout of the screen, and what each key does.
+// The layout of the screen. It only reads the state.
 import colors { ColorSupport }
-import screen_io { ScreenIo }
 import extra/term_ui as ui
 import extra/tui { Style }
-import ./app { App, Press }
+import ./app { App }
 import ./board
-import ./deals { Deal }
+import ./game { Game }
 import ./help
 import ./sidebar
 import ./status
@@ -31,34 +30,23 @@ const width = board.width + sidebar.width
 const rows_around_board = 4
 const least_height = sidebar.height + rows_around_board
 
-// How long to go on with the keys that waited, before the screen is drawn again.
-const time_between_frames = 50ms
+pub data Window { columns: Size, rows: Size }
 
-fn is_too_small(columns: Size, rows: Size) -> Bool { columns < width or rows < least_height }
+pub fn Window.is_too_small(self) -> Bool { @columns < width or @rows < least_height }
 
-// This runs again after every key, so it changes the state only inside a handler.
-pub fn show(edit state: App, palette: ColorSupport) {
-  ui.with_size((columns, rows) => {
-    if is_too_small(columns, rows) {
-      small_window(state)
-    } else if state.shows_help {
-      rules_page(state)
-    } else {
-      card_table(state, palette)
-    }
+// How far the longest column can be scrolled, in a window that isn't too small.
+pub fn Window.scroll_limit(self, position: Game) -> Size {
+  board.scroll_limit(position, @rows - rows_around_board)
+}
 
-    ui.intercept_keys(event => {
-      :key(key, mods) = event else return false
-
-      // `ui.run` ends at Ctrl-C only if nothing takes it.
-      if key is :char('c') and mods is :ctrl { return false }
-      pressed = Press { key, mods, columns, rows }
-      if state.is_busy() { state.keep_key(pressed) } else { act_on(edit state, pressed) }
-      true
-    })
-  })
-
-  if state.is_busy() and ui.every("catch up", 1ms) { catch_up(edit state) }
+pub fn show(state: App, window: Window, palette: ColorSupport) {
+  if window.is_too_small() {
+    small_window(state)
+  } else if state.shows_help {
+    rules_page(state)
+  } else {
+    card_table(state, palette)
+  }
 }
 
 // This wraps, so that a narrow window shows as much of it as fits.
@@ -121,61 +109,4 @@ fn key_line() {
       })
     }
   })
-}
-
-// Looks a position further back, and once t has answered, acts on the keys that waited. The clock
-// only decides when to pause for the screen and Ctrl-C, so it can't change the game.
-fn catch_up(edit state: App) {
-  pause_at = Clock.monotonic() + time_between_frames
-  if state.notice is :looking { state.ask() }
-  while Clock.monotonic() < pause_at and state.next_key() is some(pressed) {
-    act_on(edit state, pressed)
-  }
-}
-
-fn quit(edit state: App) {
-  state.drop_keys()
-  ui.quit()
-}
-
-fn act_on(edit state: App, pressed: Press) {
-  match (pressed.key, pressed.mods) {
-    (:char('y' | 'Y'), :plain) if state.asks_to_quit => quit(edit state)
-    _ if state.asks_to_quit => state.play_on()
-    (:char('q'), :plain) => if state.quit_or_ask() { quit(edit state) }
-
-    // `ui.run` would do these two itself, but not for a key that has waited.
-    (:char('l'), :ctrl) => ui.repaint()
-    (:char('z'), :ctrl) => {
-      _ = ScreenIo.suspend()
-      ui.repaint()
-    }
-
-    _ if is_too_small(pressed.columns, pressed.rows) => {}
-    (:char('?') | :escape, :plain) if state.shows_help => state.toggle_help()
-    (key, :plain) if not state.shows_help =>
-      play_key(edit state, key, board_rows: pressed.rows - rows_around_board)
-    else => {}
-  }
-}
-
-fn play_key(edit state: App, key: tui.Key, board_rows: Size) {
-  match key {
-    :char(digit) if digit is '1'..='4' => state.choose(Int(digit) - '1')
-    :char('f') => state.file()
-    :char('d') => state.play(:draw)
-    :char('h') => state.play(:hold)
-    :char('t') => state.ask()
-    :enter => state.accept()
-    :char('u') => state.undo()
-    :char('r') => state.start(state.deal)
-    :char('n') => state.start(Deal.random(state.holds()))
-    :char('?') => state.toggle_help()
-    :escape => state.put_back()
-    :up if state.hand is not none => state.lift_more()
-    :down if state.hand is not none => state.lift_fewer()
-    :up => state.scroll_by(1, board.scroll_limit(state.game, board_rows))
-    :down => state.scroll_by(-1, board.scroll_limit(state.game, board_rows))
-    else => {}
-  }
 }

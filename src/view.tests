@@ -1,9 +1,11 @@
 // A Session runs the view with no terminal.
+import screen_io { ScreenIo }
 import ./app { after_asking, dealt, expect_tips_to_win, playing }
+import ./deals
 import ./game { long_column, position, shift }
 import ./screens {
-  Screen, Tour, counted_name, down, enter, key_list, keys_for, press, press_in, status_after,
-  status_of, tall_window, title_after, title_of, type_in, up, with_arrows,
+  Screen, Session, Tour, counted_name, down, enter, key_list, keys_for, press, status_after,
+  status_of, tall_window, title_after, title_of, up, with_arrows,
 }
 import ./solver
 
@@ -192,16 +194,16 @@ test "only q gets past the rules page or a window that's too small" {
     expect state == before
   }
 
-  var session = ui.Session.new(size)
-  _ = press_in(edit session, edit state, "qy")
+  var session = Session.new(size)
+  _ = session.press(edit state, "qy")
   expect session.has_quit()
 }
 
 const asked = "Quit this game? Press y to quit, or any other key to play on."
 
 fn quits(start: App, keys: Str, size: (Int, Int) = (80, 24)) -> Bool {
-  var session = ui.Session.new(size), state = copy start
-  _ = press_in(edit session, edit state, keys)
+  var session = Session.new(size), state = copy start
+  _ = session.press(edit state, keys)
   session.has_quit()
 }
 
@@ -217,14 +219,14 @@ test "otherwise q asks, and y or Y quits" {
 }
 
 test "the key that withdraws the question doesn't make its move, and y alone does nothing" {
-  var session = ui.Session.new((80, 24)), state = dealt(1)
-  expect status_of(press_in(edit session, edit state, "dq")) == asked
-  frame = press_in(edit session, edit state, "d")
+  var session = Session.new(), state = dealt(1)
+  expect status_of(session.press(edit state, "dq")) == asked
+  frame = session.press(edit state, "d")
   screen = frame.text()
   expect state.game.cutoff == 1970 and screen.contains("DRAWS  6")
   expect status_of(frame) == "1950–1969 rolled over to 2050–2069. 1 run broke."
-  expect press_in(edit session, edit state, "qqy").text() == screen and not session.has_quit()
-  _ = press_in(edit session, edit state, "qy")
+  expect session.press(edit state, "qqy").text() == screen and not session.has_quit()
+  _ = session.press(edit state, "qy")
   expect session.has_quit()
 }
 
@@ -257,18 +259,18 @@ test "no single key but Ctrl-C ends a game in progress" {
 
 test "after q, any key but y leaves the game and the screen just as they were" {
   before = each_game_in_progress()
-  var session = ui.Session.new(each((79, 22), (70, 10))), state = copy before
-  screen = Screen.of(press_in(edit session, edit state, ""))
+  var session = Session.new(each((79, 22), (70, 10))), state = copy before
+  screen = Screen.of(session.press(edit state, ""))
   for key in keyboard().filter(name => name != "y" and name != "Y") {
-    expect press_in(edit session, edit state, "q").text().contains(asked)
-    expect Screen.of(press_in(edit session, edit state, key)) == screen
+    expect session.press(edit state, "q").text().contains(asked)
+    expect Screen.of(session.press(edit state, key)) == screen
     expect state == before and not session.has_quit()
   }
 }
 
 test "a pasted y isn't an answer" {
-  var session = ui.Session.new((80, 24)), state = dealt(1)
-  expect press_in(edit session, edit state, "dq\x1b[200~y\x1b[201~").text().contains(asked)
+  var session = Session.new(), state = dealt(1)
+  expect session.press(edit state, "dq\x1b[200~y\x1b[201~").text().contains(asked)
   expect not session.has_quit()
 }
 
@@ -288,16 +290,16 @@ test "the question fits below the rules, which are still open after Esc" {
 }
 
 test "resizing leaves the question standing, and a small window shows as much of it as fits" {
-  var session = ui.Session.new((80, 24)), state = dealt(1)
-  _ = press_in(edit session, edit state, each("dq", "d?q"))
+  var session = Session.new(), state = dealt(1)
+  _ = session.press(edit state, each("dq", "d?q"))
   for size in [(70, 10), (61, 1), (20, 4), (200, 60), (79, 22)] {
     session.resize(size)
-    expect press_in(edit session, edit state, "").text().replace("\n", " ").contains(asked)
+    expect session.press(edit state, "").text().replace("\n", " ").contains(asked)
   }
 
   session.resize((20, 1))
-  expect press_in(edit session, edit state, "").text().starts_with("Quit this game?")
-  _ = press_in(edit session, edit state, "y")
+  expect session.press(edit state, "").text().starts_with("Quit this game?")
+  _ = session.press(edit state, "y")
   expect session.has_quit()
 }
 
@@ -433,14 +435,14 @@ test "t puts lifted cards back, and a draw by Enter reports its rollover" {
 }
 
 test "the question and the rules page leave a tip standing, and don't pass on t or Enter" {
-  var session = ui.Session.new((79, 22)), state = dealt(20)
-  screen = Screen.of(press_in(edit session, edit state, "hhht"))
+  var session = Session.new((79, 22)), state = dealt(20)
+  screen = Screen.of(session.press(edit state, "hhht"))
   before = copy state
   for keys in ["q{enter}", "?{enter}t\x1b"] {
-    expect Screen.of(press_in(edit session, edit state, keys)) == screen and state == before
+    expect Screen.of(session.press(edit state, keys)) == screen and state == before
   }
 
-  _ = press_in(edit session, edit state, enter)
+  _ = session.press(edit state, enter)
   expect state.game == after(before.game, "24")
 }
 
@@ -497,16 +499,16 @@ test "the way back stays on this side of a retry or a new deal" {
 }
 
 test "scrolling, resizing, the rules and the question leave either answer standing" {
-  var session = ui.Session.new((80, 24)), state = dealt(20)
-  screen = Screen.of(press_in(edit session, edit state, each("hhht", "hhh13t")))
+  var session = Session.new(), state = dealt(20)
+  screen = Screen.of(session.press(edit state, each("hhht", "hhh13t")))
   for keys in [up, down, "??", "qx", "x", "t"] {
-    expect Screen.of(press_in(edit session, edit state, keys)) == screen
+    expect Screen.of(session.press(edit state, keys)) == screen
   }
 
   session.resize((70, 10))
-  _ = press_in(edit session, edit state, enter)
+  _ = session.press(edit state, enter)
   session.resize((80, 24))
-  expect Screen.of(press_in(edit session, edit state, "")) == screen
+  expect Screen.of(session.press(edit state, "")) == screen
 }
 
 test "Esc, lifting, any move, u, r and n withdraw either answer, and Enter then does nothing" {
@@ -659,11 +661,11 @@ test "moving cards there and back brings the same tip again, and counts each pos
 }
 
 test "t says that it's looking, even when stuck, and counts the tip once it has answered" {
-  var session = ui.Session.new((80, 24)), state = dealt(15)
-  frame = type_in(edit session, edit state, "ddddddd1t")
+  var session = Session.new(), state = dealt(15)
+  frame = session.type_in(edit state, "ddddddd1t")
   expect status_of(frame) == "Looking for a win…" and title_of(frame) == "Deal 15"
-  expect status_of(press_in(edit session, edit state, "")) == offer("3 moves")
-  expect title_after(edit state, "") == "Deal 15, 1 tip" and session.next_timeout() is none
+  expect status_of(session.press(edit state, "")) == offer("3 moves")
+  expect title_after(edit state, "") == "Deal 15, 1 tip" and session.window.next_timeout() is none
 }
 
 // A key or a resize, and how many times t gets to look further before the next.
@@ -673,10 +675,10 @@ type Typing = List<Keystroke> where it.size <= 40
 test "how fast keys are typed while t is looking never changes the game" (typing: Typing) {
   set_time_limit(120s)
   keys = play_key_names[..] + ["t", enter, "ddddddd t", "?", "q", "y", "shrink", "grow"]
-  var patient = dealt(15), patient_session = ui.Session.new((80, 24))
-  var hasty = dealt(15), hasty_session = ui.Session.new((80, 24))
-  _ = press_in(edit patient_session, edit patient, "ddddddd t")
-  _ = type_in(edit hasty_session, edit hasty, "ddddddd t")
+  var patient = dealt(15), patient_session = Session.new()
+  var hasty = dealt(15), hasty_session = Session.new()
+  _ = patient_session.press(edit patient, "ddddddd t")
+  _ = hasty_session.type_in(edit hasty, "ddddddd t")
   expect hasty.notice is :looking
   for stroke in typing {
     key = keys[stroke.choice % keys.size]
@@ -685,36 +687,33 @@ test "how fast keys are typed while t is looking never changes the game" (typing
       patient_session.resize(size)
       hasty_session.resize(size)
     } else {
-      if not patient_session.has_quit() { _ = press_in(edit patient_session, edit patient, key) }
-      if not hasty_session.has_quit() { _ = type_in(edit hasty_session, edit hasty, key) }
+      if not patient_session.has_quit() { _ = patient_session.press(edit patient, key) }
+      if not hasty_session.has_quit() { _ = hasty_session.type_in(edit hasty, key) }
     }
 
-    for _ in 0..stroke.pause % 3 {
-      hasty_session.advance(1ms)
-      _ = type_in(edit hasty_session, edit hasty, "")
-    }
+    for _ in 0..stroke.pause % 3 { _ = hasty_session.tick(edit hasty) }
   }
 
-  _ = press_in(edit hasty_session, edit hasty, "")
+  _ = hasty_session.press(edit hasty, "")
   expect hasty == patient and hasty_session.has_quit() == patient_session.has_quit()
 }
 
 test "a key that waits goes by the window that it was pressed in" {
-  var session = ui.Session.new((80, 24)), state = dealt(15)
-  _ = type_in(edit session, edit state, "ddddddd t{enter}")
+  var session = Session.new(), state = dealt(15)
+  _ = session.type_in(edit state, "ddddddd t{enter}")
   session.resize((70, 10))
-  _ = type_in(edit session, edit state, "r")
+  _ = session.type_in(edit state, "r")
   session.resize(each((70, 10), (80, 24)))
-  _ = press_in(edit session, edit state, "")
+  _ = session.press(edit state, "")
   expect state.game.draws_left() == 3
 }
 
 test "Ctrl-Z waits for the answer too, and doesn't suspend if it withdraws the question" {
-  var session = ui.Session.new((80, 24)), state = dealt(15)
+  var session = Session.new(), state = dealt(15)
   ScreenIo.suspend.answer_next(:resumed)
-  _ = type_in(edit session, edit state, "ddddddd t q\x1a \x1a")
+  _ = session.type_in(edit state, "ddddddd t q\x1a \x1a")
   expect ScreenIo.suspend never called
-  expect status_of(press_in(edit session, edit state, "")) == offer("3 moves")
+  expect status_of(session.press(edit state, "")) == offer("3 moves")
   expect ScreenIo.suspend.calls.size == 1
 }
 
@@ -726,14 +725,14 @@ test "the rules page gives the holds that the deal began with, even once they're
 }
 
 test "a game's key does nothing with Ctrl, or as a capital" {
-  var session = ui.Session.new((80, 24)), state = dealt(1)
+  var session = Session.new(), state = dealt(1)
   expect status_after(edit state, "")
     == "Build each suit from late to early, and file its earliest year ▸ first."
-  screen = Screen.of(press_in(edit session, edit state, ""))
+  screen = Screen.of(session.press(edit state, ""))
 
   // These begin with Ctrl-D, Ctrl-F, Ctrl-N and Ctrl-T.
   for key in ["\x04", "\x06", "\x0e", "\x14", "D", "F", "N", "T", "Q"] {
-    expect Screen.of(press_in(edit session, edit state, key)) == screen and not session.has_quit()
+    expect Screen.of(session.press(edit state, key)) == screen and not session.has_quit()
   }
 
   expect quits(state, "q")
