@@ -1,5 +1,5 @@
-// The state of the interface, and what the player can do to it.
-part app_rules
+// The state of the interface, and what the player can do to it. asking.stet has t and Enter.
+part app_rules, asking, asking_rules
 
 import ./cards { Card, Cutoff }
 import ./deals { Deal, DealNumber }
@@ -276,131 +276,6 @@ fn App.rewind(edit self, moves: Size) {
   (@deal, @game, @hand, @notice) = (before.deal, before.game, none, :undone)
   @is_stuck = solver.is_dead_end(@game)
   @scroll = 0
-}
-
-// Looks for a win, and answers with its first move, or else with the way back to one. If its one
-// search finds none, it leaves the notice `:looking`, and has to be called again.
-pub fn App.ask(edit self) {
-  claim costs_nothing(old self, self)
-  claim if @game.is_won() {
-    identical(self, old self)
-  } else if @notice is :looking {
-    @hand is none and has_looked_further(old self, self)
-  } else {
-    @notice is :tip(_) | :way_back(_) and @hand is none and is_counted(old self, self)
-  }
-
-  // No tip is lost or changed, and the other deals are left alone.
-  claim every position: Game {
-    if known_tip(old self, position) is some(move) { known_tip(self, position) == move }
-  }
-
-  claim every other: DealNumber {
-    other == @deal.number or identical(@books.get(other), (old @books).get(other))
-  }
-
-  if @game.is_won() { return }
-  var book = copy @books.get(@deal.number)?.value else Book.new()
-  has_found_a_win = look_back(edit book, self)
-
-  // The answer is read afterward, since a win from further back may pass through a later position.
-  (@hand, @scroll, @notice) = (none, 0, :looking)
-  if has_found_a_win {
-    @notice = answer(edit book, @history, @game)
-    book.count_answer(@game)
-  }
-
-  @books[@deal.number] = Frozen.of(book)
-}
-
-// Of the position on the table and those that undo would bring back, studies the latest that isn't
-// ruled out. Returns whether that has a tip.
-fn look_back(edit book: Book, state: App) -> Bool {
-  require not state.game.is_won()
-  claim tips.keeps_tips(old book, book) and identical(book.answered, (old book).answered)
-  claim solver.find_win.calls.size <= 1
-  claim result or gives_up_on_another((old book).given_up, book.given_up, state)
-
-  // It gets no further than the deal's opening.
-  claim if result {
-    book.tip(state.game) is not none or any at in 0..state.history.size {
-      book.tip(state.history[at].game) is not none and has_only_moved_since(state, at)
-    }
-  }
-
-  if not is_ruled_out(book, state.deal, state.game) {
-    return study(edit book, state.deal, state.game)
-  }
-
-  for at, before in reverse state.history {
-    invariant at > 0 and has_only_moved_since(state, at - 1)
-
-    if not is_ruled_out(book, state.deal, before.game) {
-      return study(edit book, state.deal, before.game)
-    }
-  }
-
-  panic("a deal's opening is never ruled out")
-}
-
-fn is_ruled_out(book: Book, deal: Deal, position: Game) -> Bool {
-  book.given_up.has(position) and book.tip(position) is none and position != deal.opening
-}
-
-// Returns whether this position now has a tip. The opening needs no search, as its win is known.
-fn study(edit book: Book, deal: Deal, position: Game) -> Bool {
-  if position == deal.opening and book.tip(position) is none { book.learn(position, deal.win) }
-  book.study(position)
-}
-
-// In how many positions of this deal the player has been given either answer.
-pub fn App.tips_taken(self) -> Size { @books.get(@deal.number)?.answered.size else 0 }
-
-// A search can miss a win that's one move from a tip. So the latest tip is carried forward over
-// each move that can be reversed, until it reaches the table or a move that can't.
-fn answer(edit book: Book, history: [Frozen<Snapshot>], position: Game) -> Notice {
-  proved require book.tip(position) is not none
-    or history.any(before => book.tip(before.game) is not none)
-  claim result is :tip(_) | :way_back(_)
-
-  loop {
-    invariant tips.keeps_tips(old book, book) and identical(book.answered, (old book).answered)
-
-    if book.tip(position) is some(move) { return :tip(move) }
-    moves = way_back(book, history)
-    latest = history.size - moves
-    next = history.get(latest + 1)?.game else position
-    if not book.connect(next, history[latest].game) { return :way_back(moves) }
-  }
-}
-
-// How many moves ago there was last a position that has a tip.
-fn way_back(book: Book, history: [Frozen<Snapshot>]) -> Size {
-  proved require history.any(before => book.tip(before.game) is not none)
-
-  latest = history.find_last_where(before => book.tip(before.game) is not none)
-    else panic("a deal's opening has a tip")
-  history.size - latest
-}
-
-// Does what the answer that's standing offers, if there is one.
-pub fn App.accept(edit self) {
-  claim match old @notice {
-    :tip(move) => is_played(old self, move, self)
-    :way_back(moves) => is_rewound(old self, moves, self) and @deal == old @deal
-    else => identical(self, old self)
-  }
-
-  // Nobody who takes the help is left without a tip.
-  claim if old @notice is :tip(_) | :way_back(_) {
-    known_tip(self, @game) is not none or cards.is_whole_deck(@game.filed)
-  }
-
-  match @notice {
-    :tip(move) => @play(move)
-    :way_back(moves) => @rewind(moves)
-    else => {}
-  }
 }
 
 // Whether the last key changed this card's century.
