@@ -21,7 +21,6 @@ pub type Notice =
   | undone
   | nothing_to_undo
   | dealt
-  | looking
   | tip(Move)
   | way_back(moves: Size)
 
@@ -29,7 +28,7 @@ pub fn Notice.is_refusal(self) -> Bool {
   self is :refused(_, _) | :nothing_to_file | :nothing_to_undo
 }
 
-pub fn Notice.is_from_asking(self) -> Bool { self is :looking | :tip(_) | :way_back(_) }
+pub fn Notice.is_answer(self) -> Bool { self is :tip(_) | :way_back(_) }
 
 data Snapshot { deal: Frozen<Deal>, game: Game }
 
@@ -40,6 +39,9 @@ pub type App {
   pub readonly is_stuck: Bool,
   pub readonly hand: Hand? = none,
   pub readonly notice: Notice = :quiet,
+  // Whether t has yet to answer. Until it does, controls.stet keeps calling `ask`, and makes the
+  // other keys wait.
+  pub readonly is_looking: Bool = false,
   pub readonly shows_help: Bool = false,
   // This isn't a Notice, since the notice has to come back if the player plays on.
   pub readonly asks_to_quit: Bool = false,
@@ -89,8 +91,10 @@ pub type App {
   // win.
   claim every method { solver.find_win.calls.size <= 1 }
 
-  // Only asking changes the tips that are known, or their count.
-  claim every method except [ask] { identical(@books, old @books) }
+  // Only asking changes the tips that are known or their count, or starts or stops the looking.
+  claim every method except [ask] {
+    identical(@books, old @books) and @is_looking == old @is_looking
+  }
 
   // Short of undo or a fresh start, the game changes only by a legal move, which can be undone.
   claim every method except [undo, rewind, accept, start] {

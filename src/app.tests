@@ -13,7 +13,7 @@ pub fn playing(position: Game) -> App {
 pub fn after_asking(state: App) -> App {
   var asked = copy state
   asked.ask()
-  while asked.notice is :looking { asked.ask() }
+  while asked.is_looking { asked.ask() }
   asked
 }
 

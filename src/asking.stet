@@ -1,15 +1,14 @@
-// What t and Enter do: t looks for a tip, or else the way back to one, and Enter follows its
-// answer.
+// t looks for a tip, or else for the way back to one, and Enter follows its answer.
 part of app
 
 // Looks for a win, and answers with its first move, or else with the way back to one. If its one
-// search finds none, it leaves the notice `:looking`, and has to be called again.
+// search finds none, it sets `is_looking`, and has to be called again.
 pub fn App.ask(edit self) {
   claim costs_nothing(old self, self)
   claim if @game.is_won() {
     identical(self, old self)
-  } else if @notice is :looking {
-    @hand is none and has_looked_further(old self, self)
+  } else if @is_looking {
+    @notice is :quiet and @hand is none and has_looked_further(old self, self)
   } else {
     @notice is :tip(_) | :way_back(_) and @hand is none and is_counted(old self, self)
   }
@@ -28,7 +27,7 @@ pub fn App.ask(edit self) {
   has_found_a_win = look_back(edit book, self)
 
   // The answer is read afterward, since a win from further back may pass through a later position.
-  (@hand, @scroll, @notice) = (none, 0, :looking)
+  (@hand, @scroll, @notice, @is_looking) = (none, 0, :quiet, not has_found_a_win)
   if has_found_a_win {
     @notice = answer(edit book, @history, @game)
     book.count_answer(@game)
@@ -37,8 +36,7 @@ pub fn App.ask(edit self) {
   @books[@deal.number] = Frozen.of(book)
 }
 
-// Of the position on the table and those that undo would bring back, studies the latest that isn't
-// ruled out. Returns whether that has a tip.
+// Studies one more position, and returns whether it has a tip.
 fn look_back(edit book: Book, state: App) -> Bool {
   require not state.game.is_won()
   claim tips.keeps_tips(old book, book) and identical(book.answered, (old book).answered)
@@ -52,16 +50,31 @@ fn look_back(edit book: Book, state: App) -> Bool {
     }
   }
 
-  if not is_ruled_out(book, state.deal, state.game) {
-    return study(edit book, state.deal, state.game)
+  position = next_to_study(book, state)
+
+  // The opening needs no search, since the deal keeps its win.
+  if position == state.deal.opening and book.tip(position) is none {
+    book.learn(position, state.deal.win)
   }
 
+  has_tip = book.study(position)
+  prove has_tip or book.given_up.has(position)
+  prove has_tip or not (old book).given_up.has(position)
+  has_tip
+}
+
+// Of the position on the table and those that undo would bring back, this is the latest that isn't
+// ruled out.
+fn next_to_study(book: Book, state: App) -> Game {
+  claim result == state.game or any at in 0..state.history.size {
+    result == state.history[at].game and has_only_moved_since(state, at)
+  }
+
+  if not is_ruled_out(book, state.deal, state.game) { return state.game }
   for at, before in reverse state.history {
     invariant at > 0 and has_only_moved_since(state, at - 1)
 
-    if not is_ruled_out(book, state.deal, before.game) {
-      return study(edit book, state.deal, before.game)
-    }
+    if not is_ruled_out(book, state.deal, before.game) { return before.game }
   }
 
   panic("a deal's opening is never ruled out")
@@ -70,15 +83,6 @@ fn look_back(edit book: Book, state: App) -> Bool {
 fn is_ruled_out(book: Book, deal: Deal, position: Game) -> Bool {
   book.given_up.has(position) and book.tip(position) is none and position != deal.opening
 }
-
-// Returns whether this position now has a tip. The opening needs no search, as its win is known.
-fn study(edit book: Book, deal: Deal, position: Game) -> Bool {
-  if position == deal.opening and book.tip(position) is none { book.learn(position, deal.win) }
-  book.study(position)
-}
-
-// In how many positions of this deal the player has been given either answer.
-pub fn App.tips_taken(self) -> Size { @books.get(@deal.number)?.answered.size else 0 }
 
 // A search can miss a win that's one move from a tip. So the latest tip is carried forward over
 // each move that can be reversed, until it reaches the table or a move that can't.
@@ -126,3 +130,6 @@ pub fn App.accept(edit self) {
     else => {}
   }
 }
+
+// In how many positions of this deal the player has been given either answer.
+pub fn App.tips_taken(self) -> Size { @books.get(@deal.number)?.answered.size else 0 }

@@ -41,16 +41,14 @@ pub fn Controls.run_pass(edit self, edit state: App, palette: ColorSupport) {
 }
 
 // Whether a key that's pressed now has to wait.
-pub fn Controls.is_busy(self, state: App) -> Bool {
-  state.notice is :looking or not @waiting.is_empty()
-}
+pub fn Controls.is_busy(self, state: App) -> Bool { state.is_looking or not @waiting.is_empty() }
 
 // Has t look a position further back, and once it has answered, acts on the keys that waited. The
 // clock only decides when to pause for the screen and Ctrl-C, so it can't change the game.
 fn Controls.catch_up(edit self, edit state: App) {
   pause_at = Clock.monotonic() + time_between_frames
-  if state.notice is :looking { state.ask() }
-  while state.notice is not :looking and Clock.monotonic() < pause_at {
+  if state.is_looking { state.ask() }
+  while not state.is_looking and Clock.monotonic() < pause_at {
     pressed = @waiting.pop_front() else return
     @act_on(edit state, pressed)
   }

@@ -14,12 +14,9 @@ pub fn message(state: App) -> Text {
   // player.
   claim if state.is_stuck and state.hand is none and not says_won(result) {
     says_stuck(result)
-      or state.notice is :refused(_, _)
-        | :nothing_to_file
-        | :nothing_to_undo
-        | :looking
-        | :tip(_)
-        | :way_back(_)
+      or state.is_looking
+      or state.notice is :refused(_, _) | :nothing_to_file | :nothing_to_undo
+      or state.notice is :tip(_) | :way_back(_)
   }
 
   position = state.game
@@ -28,7 +25,8 @@ pub fn message(state: App) -> Text {
     return "{hand.count.with_noun("card", "cards")} lifted. Place with 1-4, or file with f. ↑↓ more or fewer, Esc back."
   }
 
-  if state.is_stuck and not state.notice.is_refusal() and not state.notice.is_from_asking() {
+  if state.is_looking { return "Looking for a win…" }
+  if state.is_stuck and not state.notice.is_refusal() and not state.notice.is_answer() {
     return "Stuck: no more cards can be filed. Press t for the way back, or r to retry."
   }
 
@@ -48,7 +46,6 @@ fn report(notice: Notice, position: Game, number: Int) -> Text {
     :undone => "Undone."
     :nothing_to_undo => "There's nothing to undo."
     :dealt => "Deal {number}, from the start. Press u to go back to the game you left."
-    :looking => "Looking for a win…"
     :tip(move) => "Tip: {describe(position, move)}. Press Enter to play it."
     :way_back(moves) => "No win found from here. Press Enter to undo {moves.with_noun("move", "moves")}, to where there is one."
   }

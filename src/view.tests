@@ -679,7 +679,7 @@ test "how fast keys are typed while t is looking never changes the game" (typing
   var hasty = dealt(15), hasty_session = Session.new()
   _ = patient_session.press(edit patient, "ddddddd t")
   _ = hasty_session.type_in(edit hasty, "ddddddd t")
-  expect hasty.notice is :looking
+  expect hasty.is_looking
   for stroke in typing {
     key = keys[stroke.choice % keys.size]
     if key == "shrink" or key == "grow" {
