@@ -14,6 +14,7 @@ pub data Hand { column: Column, count: Size }
 pub type Notice =
   | quiet
   | refused(Move, Refusal)
+  | nothing_to_lift(Column)
   | nothing_to_file
   | filed(Card)
   | drew(from: Cutoff)
@@ -25,7 +26,7 @@ pub type Notice =
   | way_back(moves: Size)
 
 pub fn Notice.is_refusal(self) -> Bool {
-  self is :refused(_, _) | :nothing_to_file | :nothing_to_undo
+  self is :refused(_, _) | :nothing_to_lift(_) | :nothing_to_file | :nothing_to_undo
 }
 
 pub fn Notice.is_answer(self) -> Bool { self is :tip(_) | :way_back(_) }
@@ -134,11 +135,7 @@ pub fn App.choose(edit self, column: Column) {
 fn App.lift(edit self, column: Column) {
   count = @game.run_size(column)
   (@notice, @scroll) = (:quiet, 0)
-  if count > 0 {
-    @hand = Hand { column, count }
-  } else {
-    @notice = :refused(:file(column), :no_card)
-  }
+  if count > 0 { @hand = Hand { column, count } } else { @notice = :nothing_to_lift(column) }
 }
 
 // Moves as many of the lifted cards as fit. If none do, this is a shift of one card, to be refused.

@@ -29,6 +29,7 @@ spec fn is_true_refusal(state: App) -> Bool {
   match state.notice {
     :refused(move, reason) =>
       not is_legal(state.game, move) and game.is_true_reason(state.game, move, reason)
+    :nothing_to_lift(column) => state.game.columns[column].is_empty()
     :nothing_to_file => every column in 0..4 { not is_legal(state.game, :file(column)) }
     :nothing_to_undo => state.history.is_empty()
     else => true
@@ -44,7 +45,7 @@ spec fn holds_whole_run(state: App, column: Column) -> Bool {
   if state.hand is some(hand) {
     hand.column == column and hand.count == state.game.run_size(column)
   } else {
-    state.game.columns[column].is_empty() and state.notice is :refused(_, :no_card)
+    state.game.columns[column].is_empty() and state.notice == :nothing_to_lift(column)
   }
 }
 

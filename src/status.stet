@@ -3,6 +3,8 @@ import ./app { App, Notice }
 import ./cards { Card, Cutoff }
 import ./game { Game, Move, Refusal }
 
+const empty_column = "That column is empty."
+
 spec fn says_stuck(line: [u8]) -> Bool { line.starts_with("Stuck") }
 spec fn says_won(line: [u8]) -> Bool { line.starts_with("The whole deck is filed") }
 
@@ -15,7 +17,7 @@ pub fn message(state: App) -> Text {
   claim if state.is_stuck and state.hand is none and not says_won(result) {
     says_stuck(result)
       or state.is_looking
-      or state.notice is :refused(_, _) | :nothing_to_file | :nothing_to_undo
+      or state.notice is :refused(_, _) | :nothing_to_lift(_) | :nothing_to_file | :nothing_to_undo
       or state.notice is :tip(_) | :way_back(_)
   }
 
@@ -39,6 +41,7 @@ fn report(notice: Notice, position: Game, number: Int) -> Text {
   match notice {
     :quiet => "Build each suit from late to early, and file its earliest year ▸ first."
     :refused(move, reason) => explain(position, move, reason)
+    :nothing_to_lift(_) => empty_column
     :nothing_to_file => "No card that's due ▸ is uncovered."
     :filed(card) => "Filed {name(card, position.cutoff)}."
     :drew(from) => rollover_report(position, from)
@@ -74,7 +77,7 @@ fn explain(position: Game, move: Move, reason: Refusal) -> Text {
   claim not says_won(result) and not says_stuck(result)
 
   match reason {
-    :no_card => "That column is empty."
+    :no_card => empty_column
     :same_column => "The cards are there already."
     :out_of_order => "Those cards aren't in order right now."
     :no_stock => "The stock is empty, so the calendar has stopped."
