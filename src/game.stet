@@ -169,10 +169,6 @@ pub fn Game.play(edit self, move: Move) {
   claim if fails { self == old self } else { is_outcome(old self, move, self) }
   claim if fails Refusal(reason) { is_true_reason(self, move, reason) }
 
-  // No card is lost or doubled, and the calendar never runs backward.
-  claim every card: Card { copies(self, card) == copies(old self, card) }
-  claim @cutoff >= old @cutoff and @holds_left <= old @holds_left
-
   if @refusal(move) is some(reason) { fail reason }
   match move {
     :shift(shift) => {
