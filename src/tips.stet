@@ -11,6 +11,8 @@ data Step { move: Move, moves_to_win: Int }
 pub type Book {
   steps: Map<Layout, Step> = Map(),
   // Where a search has found no win, so that the way back can go on from the position before.
+  // This goes by Game, and not by Layout, for the claim below: a search is given a Game, and it
+  // isn't proved to ignore the order of the filed cards.
   pub readonly given_up: Set<Game> = Set(),
   // Where the player has been given a tip or the way back.
   pub readonly answered: Set<Layout> = Set(),
