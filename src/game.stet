@@ -45,11 +45,11 @@ pub type Game {
   claim every card: Card { copies(self, card) == Int(is_in_deck(card)) }
 
 // Deals the first cards of `order` column by column. The rest are the stock.
-pub fn Game.new(order: [Card], holds: Holds = max_holds) -> Game {
+pub fn Game.new(order: [Card]) -> Game {
   require order.size == deck_size
   proved require is_whole_deck(order)
   claim result.filed.is_empty() and result.cutoff == 1950
-  claim result.holds_at_start == holds and result.holds_left == holds
+  claim result.holds_at_start == 3 and result.holds_left == 3
   claim result.stock == order[12..]
   claim every at in 0..4 { result.columns[at] == order[3 * at..3 * at + 3] }
 
@@ -61,8 +61,8 @@ pub fn Game.new(order: [Card], holds: Holds = max_holds) -> Game {
       order[3 * opening_rows..4 * opening_rows],
     ],
     stock: order[4 * opening_rows..],
-    holds_at_start: holds,
-    holds_left: holds,
+    holds_at_start: max_holds,
+    holds_left: max_holds,
   }
 }
 

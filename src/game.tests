@@ -121,7 +121,7 @@ test "there are seven draws, of which three may be holds" {
 
 test "with fewer holds, the rest of the seven draws all move the cutoff" {
   (holds, last_cutoff) = each((0, 2090), (1, 2070), (2, 2050))
-  var game = Game.new(cards.deck(), holds)
+  var game = Game.new(cards.deck()).with_holds(holds)
   for _ in 0..holds { game.play(:hold) }
   for _ in holds..7 {
     expect game.play(:hold) fails :no_holds

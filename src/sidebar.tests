@@ -97,7 +97,7 @@ test "it has a circle for each hold that the deal began with" {
     (1, "hh", "HOLDS  0 ○"),
     (0, "h", "HOLDS  0"),
   )
-  var state = playing(Game.new(cards.deck(), holds))
+  var state = playing(Game.new(cards.deck()).with_holds(holds))
   screen = Screen.of(press(edit state, keys))
   expect screen.text(left_edge, top_row + 6, width).trim_end() == expected
 }
