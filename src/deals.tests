@@ -1,4 +1,6 @@
-import ./game { files_the_deck, position }
+import codec
+import sha256
+import ./game { files_the_deck, position, years_of }
 
 pub fn numbered(number: DealNumber, holds: Holds = 3) -> Frozen<Deal> {
   Deal.find(number, holds) else panic("no win was found")
@@ -39,4 +41,20 @@ test "a named deal isn't refused just because its win takes a long search" {
   set_time_limit(120s)
   found = numbered(1054, holds: 0)  // This takes over 100,000 positions.
   expect wins(found.opening, found.win) and not found.win.has(:hold)
+}
+
+// If this fails, a search has changed. Undo that change, and don't copy the new digest.
+test "the first 100 numbers keep their cards, whether they start, and their wins" {
+  set_time_limit(120s)
+  var record = ""
+  for number in 1..=100 {
+    found = Deal.find(number, holds: number % 4) else continue
+    var played = copy found.opening
+    record += "{number}: {years_of(played.columns.flat_map(pile => pile) + played.stock)}\n"
+    for move in found.win { played.play(move) }
+    record += "{found.win.size} moves file {years_of(played.filed)}\n"
+  }
+
+  expect codec.hex(sha256.sha256(record))
+    == "4f5394b32a29ff709a8dac02fadd45e423fa0c8c36c7a6849b40f1eae191606e"
 }
