@@ -2,9 +2,8 @@
 part solver_proofs
 
 import ./cards { Card, is_in_deck }
-import ./game {
-  Game, Move, Route, Shift, column_count, can_be_won, can_reach, is_legal, is_outcome, leads,
-}
+import ./game { Game, Move, Route, can_be_won, can_reach, is_legal, is_outcome, leads }
+import ./moves { after, legal_moves, table_moves }
 
 // These decide which shuffles are solved, so changing them or `clutter` changes numbered deals.
 const positions_between_draws = 120
@@ -23,14 +22,6 @@ fn Line.then(self, move: Move) -> Line? {
   if @game.refusal(move) is not none { return none }
   next = after(@game, move)
   Line { clutter: clutter(next), game: next, moves: @moves + [move] }
-}
-
-pub fn after(position: Game, legal_move: Move) -> Game {
-  claim is_legal(position, legal_move) and is_outcome(position, legal_move, result)
-
-  var next = copy position
-  next.play(legal_move) catch _ { panic("the move is legal") }
-  next
 }
 
 // Returns moves that win. The search isn't complete, so none doesn't mean that there aren't any.
@@ -197,48 +188,6 @@ pub fn is_dead_end(start: Game) -> Bool {
   }
 
   true
-}
-
-// The legal move that leads from one position to the other, if there is one.
-pub fn move_between(from: Game, to: Game) -> Move? {
-  claim if result is some(move) {
-    is_legal(from, move) and is_outcome(from, move, to)
-  } else {
-    not game.follows(from, to)
-  }
-
-  for move in legal_moves(from) {
-    if after(from, move) == to { return move }
-  }
-
-  none
-}
-
-fn legal_moves(position: Game) -> List<Move> {
-  claim every move: Move { result.has(move) == is_legal(position, move) }
-
-  table_moves(position) + [Move.draw, :hold].filter(move => position.refusal(move) is none)
-}
-
-// Every legal move apart from a draw or a hold.
-fn table_moves(position: Game) -> List<Move> {
-  claim every move: Move {
-    result.has(move) == (is_legal(position, move) and move is :shift(_) | :file(_))
-  }
-
-  var moves = List<Move>()
-  for from in 0..column_count {
-    moves.push(:file(from))
-    for count in 1..position.run_size(from) + 1 {
-      for to in 0..column_count {
-        invariant lists_moves_before(moves, position, from, count, to)
-
-        moves.push(:shift(Shift { from, count, to }))
-      }
-    }
-  }
-
-  moves.filter(move => position.refusal(move) is none)
 }
 
 // A guess at how much work is left. Each run costs as much as three cards, and a gap within a run

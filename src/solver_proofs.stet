@@ -33,20 +33,6 @@ spec fn is_explored(position: Game, start: Game, seen: Set<List<u8>>) -> Bool {
   }
 }
 
-// `table_moves` goes column by column, and takes a filing to come before the shifts of one card.
-spec fn lists_moves_before(moves: [Move], position: Game, from: Int, count: Int, to: Int) -> Bool {
-  every move: Move {
-    match move {
-      :file(column) => if (column, 0) < (from, count) { moves.has(move) }
-      :shift(shift) => if is_legal(position, move)
-          and (shift.from, shift.count, shift.to) < (from, count, to) {
-        moves.has(move)
-      }
-      :draw | :hold => not moves.has(move)
-    }
-  }
-}
-
 // No card's digits are 100, which ends a column, and the digits of a card in the deck give its
 // suit.
 proof fn pile_key_reads_back(a: [Card], b: [Card], after_a: [u8], after_b: [u8]) {

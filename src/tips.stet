@@ -4,6 +4,7 @@ part tips_proofs
 
 import ./cards { is_whole_deck }
 import ./game { Game, Layout, Move, Route, is_legal, is_outcome }
+import ./moves { after, move_between }
 import ./solver
 
 data Step { move: Move, moves_to_win: Int }
@@ -65,7 +66,7 @@ pub fn Book.learn(edit self, start: Game, moves: [Move]) {
       is_legal(route[done], moves[done]) and is_outcome(route[done], moves[done], route[done + 1])
     }
 
-    route.push(solver.after(route[at], move))
+    route.push(after(route[at], move))
   }
 
   if not route[moves.size].is_won() { panic("the solver's moves don't win") }
@@ -91,7 +92,7 @@ pub fn Book.connect(edit self, from: Game, to: Game) -> Bool {
   claim result == game.follows(from, to) and identical(@answered, old @answered)
   claim if result { @tip(from) is not none } else { identical(self, old self) }
 
-  move = solver.move_between(from, to) else return false
+  move = move_between(from, to) else return false
   onward = @steps.get(to.layout()) else panic("it has a tip")
   step = Step { move, moves_to_win: onward.moves_to_win + 1 }
   spec before = @steps
