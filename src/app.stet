@@ -2,6 +2,7 @@
 part app_rules, asking, asking_rules
 
 import ./cards { Card, Cutoff }
+import ./dead_ends { is_dead_end }
 import ./deals { Deal, DealNumber }
 import ./game { Column, Game, Move, Refusal, Shift, column_count, follows, is_legal, is_outcome }
 import ./solver
@@ -54,7 +55,7 @@ pub type App {
   books: Map<DealNumber, Frozen<Book>> = Map(),
 }
   // The search's verdict can't outlast the position that it was about.
-  claim @is_stuck == solver.is_dead_end(@game)
+  claim @is_stuck == is_dead_end(@game)
 
   // Whatever is lifted is in order right now.
   claim if @hand is some(hand) { 1 <= hand.count <= @game.run_size(hand.column) }
@@ -112,7 +113,7 @@ pub fn App.new(deal: Frozen<Deal>) -> App {
   claim result.deal == deal and result.game == deal.opening
   claim result.hand is none and result.history.is_empty()
 
-  App { deal, game: deal.opening, is_stuck: solver.is_dead_end(deal.opening) }
+  App { deal, game: deal.opening, is_stuck: is_dead_end(deal.opening) }
 }
 
 // How many holds each deal begins with.
@@ -235,7 +236,7 @@ pub fn App.play(edit self, move: Move) {
     :hold => :held
   }
 
-  @is_stuck = solver.is_dead_end(@game)
+  @is_stuck = is_dead_end(@game)
   @history.push(Frozen.of(before))
 }
 
@@ -247,7 +248,7 @@ pub fn App.start(edit self, deal: Frozen<Deal>) {
 
   @history.push(Frozen.of(Snapshot { deal: @deal, game: @game }))
   (@deal, @game, @hand, @notice) = (deal, deal.opening, none, :dealt)
-  @is_stuck = solver.is_dead_end(@game)
+  @is_stuck = is_dead_end(@game)
   @scroll = 0
 }
 
@@ -275,7 +276,7 @@ fn App.rewind(edit self, moves: Size) {
   before = @history[@history.size - moves]
   @history.truncate(@history.size - moves)
   (@deal, @game, @hand, @notice) = (before.deal, before.game, none, :undone)
-  @is_stuck = solver.is_dead_end(@game)
+  @is_stuck = is_dead_end(@game)
   @scroll = 0
 }
 

@@ -7,7 +7,7 @@ pub fn dealt(number: DealNumber, holds: game.Holds = 3) -> App { App.new(numbere
 const first_deal = numbered(1).value
 
 pub fn playing(position: Game) -> App {
-  App { deal: Frozen.of(first_deal), game: position, is_stuck: solver.is_dead_end(position) }
+  App { deal: Frozen.of(first_deal), game: position, is_stuck: is_dead_end(position) }
 }
 
 pub fn after_asking(state: App) -> App {

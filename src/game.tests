@@ -1,3 +1,4 @@
+import random
 import ./cards { Suit }
 
 // The card whose year ends in these digits. The last of them gives its suit.
@@ -38,6 +39,13 @@ pub fn long_column(size: Size, beside: Size = 0, in_stock: Size = 0) -> Game {
     "{years_of(deck[..size])} | {years_of(rest[..beside])} ||",
     stock: years_of(rest[beside..beside + in_stock]),
   )
+}
+
+// Puts each card on a random column, and returns the columns as `position` takes them.
+pub fn scattered(named: [Card], edit rng: random.Rng) -> Text {
+  var piles = List.filled(4, Text())
+  for each_card in named { piles[rng.below(4)] += " {each_card.digits}" }
+  piles.join("|")
 }
 
 pub fn files_the_deck(start: Game, moves: [Move]) -> Bool {

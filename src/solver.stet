@@ -1,16 +1,11 @@
-// Searches ahead: for a way to win, with the stock in view, and for whether a game is lost.
-part solver_proofs
-
-import ./cards { Card, is_in_deck }
-import ./game { Game, Move, Route, can_be_won, can_reach, is_legal, is_outcome, leads }
+// Searches for a way to win, with the stock in view.
+import ./fingerprints { fingerprint }
+import ./game { Game, Move }
 import ./moves { after, legal_moves, table_moves }
 
 // These decide which shuffles are solved, so changing them or `clutter` changes numbered deals.
 const positions_between_draws = 120
 const lines_kept_at_a_draw = 6
-
-// This search runs after every move, so it has to be short.
-const dead_end_positions = 20_000
 
 // The way back may try this many for each move that it looks through, in a fifth of a second.
 const tip_positions = 20_000
@@ -125,71 +120,6 @@ fn moves_to(lead: Lead, tried: [Link?]) -> List<Move> {
   moves.reversed()
 }
 
-// Whether the stock is empty, and no way of shifting the cards would let another be filed. If there
-// are too many ways to try, this gives the player the benefit of the doubt.
-pub fn is_dead_end(start: Game) -> Bool {
-  claim if result {
-    start.stock.is_empty() and every end: Game {
-      if can_reach(start, end) { end.filed == start.filed }
-    }
-  }
-
-  // Nobody is told to give up on a game that could still be won.
-  claim if result { not can_be_won(start) }
-
-  if start.draws_left() > 0 or start.is_won() { return false }
-
-  // The search goes by fingerprints, so each has to stand for just one position.
-  prove every other: Game {
-    if differs_only_in_columns(other, start) and key_of(other) == key_of(start) { other == start }
-  } by {
-    keys_tell_positions_apart(other, start)
-  }
-
-  var open: List<Game> = [start], seen = Set.of([fingerprint(start)])
-  while open.pop() is some(position) {
-    invariant is_seen(start, start, seen)
-    invariant every waiting in open { differs_only_in_columns(waiting, start) }
-    invariant every other: Game {
-      if is_seen(other, start, seen) { open.has(other) or is_explored(other, start, seen) }
-    }
-
-    if seen.size > dead_end_positions { return false }
-    moves = table_moves(position)
-    for at, move in moves {
-      invariant is_seen(start, start, seen)
-      invariant every waiting in open { differs_only_in_columns(waiting, start) }
-      invariant every tried in moves[..at] { stays_within(position, tried, start, seen) }
-      invariant every other: Game {
-        if is_seen(other, start, seen) {
-          other == position or open.has(other) or is_explored(other, start, seen)
-        }
-      }
-
-      if move is :file(_) { return false }
-      next = after(position, move)
-      prove every other: Game {
-        if differs_only_in_columns(other, next) and key_of(other) == key_of(next) { other == next }
-      } by {
-        keys_tell_positions_apart(other, next)
-      }
-
-      if seen.add(fingerprint(next)) { open.push(next) }
-    }
-  }
-
-  // Nothing is open, so no route leads outside what has been seen.
-  prove every end: Game {
-    every route: Route {
-      if leads(route, start, end) { is_seen(end, start, seen) }
-    }
-  } by {
-    no_route_leaves(route, start, end, seen)
-  }
-
-  true
-}
-
 // A guess at how much work is left. Each run costs as much as three cards, and a gap within a run
 // costs a little, since the missing cards will have to be slotted in.
 fn clutter(position: Game) -> Int {
@@ -206,21 +136,4 @@ fn clutter(position: Game) -> Int {
   }
 
   total
-}
-
-// Tells apart the positions that arise between two draws. The cutoff follows from the holds.
-fn fingerprint(position: Game) -> List<u8> {
-  claim result == key_of(position)
-
-  end_of_column: u8 = 100
-  var bytes: List<u8> = [u8(position.holds_left)]
-  for at, pile in position.columns {
-    invariant bytes
-      == [u8(position.holds_left)] + position.columns[..at].flat_map(done => pile_key(done))
-
-    for card in pile { bytes.push(card.digits) }
-    bytes.push(end_of_column)
-  }
-
-  bytes
 }
