@@ -4,9 +4,10 @@ part app_rules, asking, asking_rules
 import ./cards { Card, Cutoff }
 import ./dead_ends { is_dead_end }
 import ./deals { Deal, DealNumber }
+import ./deep_search { deep_win }
 import ./game { Column, Game, Move, Refusal, Shift, column_count, follows, is_legal, is_outcome }
-import ./solver
-import ./tips { Book }
+import ./quick_search { has_quick_win }
+import ./tips { Book, search_for_tip }
 
 // The cards that the player has lifted. They stay in their column until they're placed.
 pub data Hand { column: Column, count: Size }
@@ -91,7 +92,7 @@ pub type App {
 
   // Nothing is drawn and no key is read during an action, so it has time for just one search for a
   // win.
-  claim every method { solver.find_win.calls.size <= 1 }
+  claim every method { search_for_tip.calls.size <= 1 and deep_win.calls.size <= 1 }
 
   // Only asking changes the tips that are known or their count, or starts or stops the looking.
   claim every method except [ask] {

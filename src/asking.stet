@@ -40,7 +40,7 @@ pub fn App.ask(edit self) {
 fn look_back(edit book: Book, state: App) -> Bool {
   require not state.game.is_won()
   claim tips.keeps_tips(old book, book) and identical(book.answered, (old book).answered)
-  claim solver.find_win.calls.size <= 1
+  claim search_for_tip.calls.size <= 1 and deep_win.calls.size <= 1
   claim result or gives_up_on_another((old book).given_up, book.given_up, state)
 
   // It gets no further than the deal's opening.

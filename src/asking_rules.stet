@@ -2,7 +2,7 @@
 part of app
 
 spec fn is_sure_of_a_tip(deal: Deal, position: Game) -> Bool {
-  position == deal.opening or solver.is_solved(position)
+  position == deal.opening or has_quick_win(position)
 }
 
 // There has been no retry or new deal since the position at `at`, as those lead to an opening.

@@ -1,8 +1,9 @@
 // Numbered deals, all of which can be won.
 import random
 import ./cards
+import ./deep_search { deep_win }
 import ./game { Game, Holds, Move, Route, can_be_won }
-import ./solver
+import ./quick_search { has_quick_win, quick_win }
 
 // Short enough to read out to a friend.
 const last_number = 999_999
@@ -51,7 +52,7 @@ pub proof fn more_holds_never_hurt(number: DealNumber, fewer: Holds, more: Holds
   }
 }
 
-// Drawing another number is quicker than searching, so this goes by the quick solver alone. It
+// Drawing another number is quicker than searching, so this goes by the quick search alone. It
 // doesn't try fewer holds, so that it keeps the same win, and the same tips, as `Deal.find` would.
 pub fn Deal.random(holds: Holds) -> Frozen<Deal> {
   claim result.opening.holds_left == holds
@@ -71,38 +72,38 @@ fn Deal.attempt(number: DealNumber, holds: Holds, spendable: Holds, limit: Size)
 
   (searched, win) = try opening_and_win(number, spendable, limit)
   opening = searched.with_holds(holds)
-  if not wins(opening, win) { panic("the solver's moves don't win") }
+  if not wins(opening, win) { panic("the search's moves don't win") }
   Frozen.of(Deal { number, opening, win })
 }
 
-// Tries the dealer's own win, then the quick solver, and then a search of `limit` positions.
+// Tries the dealer's own win, then the quick search, and then a search of `limit` positions.
 fn opening_and_win(number: DealNumber, holds: Holds, limit: Size) -> (Game, List<Move>)? {
   (full, full_win) = winnable_deal(number)
   opening = full.with_holds(holds)
   if wins(opening, full_win) { return (opening, full_win) }
-  (opening, try solver.find_win(opening, limit))
+  (opening, try (quick_win(opening) else deep_win(opening, limit)))
 }
 
 // The same number always gives the same deal.
 pub fn deal(number: DealNumber) -> Game {
-  claim can_be_won(result) and solver.is_solved(result)
+  claim can_be_won(result) and has_quick_win(result)
   claim result.stock.size == 28 and result.filed.is_empty()
   claim result.cutoff == 1950 and result.holds_left == 3
 
   winnable_deal(number).0
 }
 
-// Shuffles until the solver finds a win. Its moves are replayed under the real rules, so a mistake
-// in the solver can't pass off a deal that's impossible.
+// Shuffles until the search finds a win. Its moves are replayed under the real rules, so a mistake
+// in the search can't pass off a deal that's impossible.
 fn winnable_deal(number: DealNumber) -> (Game, List<Move>) {
-  claim wins(result.0, result.1) and solver.is_solved(result.0)
+  claim wins(result.0, result.1) and has_quick_win(result.0)
 
   var rng = random.new(number), order = cards.deck()
   loop {
     rng.shuffle(edit order)
     opening = Game.new(order)
-    moves = solver.solve(opening) else continue
-    if not wins(opening, moves) { panic("the solver's moves don't win") }
+    moves = quick_win(opening) else continue
+    if not wins(opening, moves) { panic("the search's moves don't win") }
     return (opening, moves)
   }
 }

@@ -8,7 +8,7 @@ import ./cards { Card }
 import ./controls { Controls }
 import ./deals { DealNumber }
 import ./game { Game, Move }
-import ./solver
+import ./quick_search { quick_win }
 
 pub const up = "\x1b[A"
 pub const down = "\x1b[B"
@@ -149,7 +149,7 @@ fn shots(number: DealNumber, keys: [Text]) -> List<Shot> {
 
 fn winning_keys(number: DealNumber) -> List<Text> {
   var played = deals.deal(number), keys = List<Text>()
-  for move in solver.solve(played) else panic("every deal is solved") {
+  for move in quick_win(played) else panic("every deal is solved") {
     keys.append(keys_for(played, move))
     played.play(move)
   }

@@ -3,9 +3,19 @@
 part tips_proofs
 
 import ./cards { is_whole_deck }
+import ./deep_search { deep_win }
 import ./game { Game, Layout, Move, Route, is_legal, is_outcome }
 import ./moves { after, move_between }
-import ./solver
+import ./quick_search { has_quick_win, quick_win }
+
+// The way back may try this many for each move that it looks through, in a fifth of a second.
+const tip_positions = 20_000
+
+pub fn search_for_tip(start: Game) -> List<Move>? {
+  claim if has_quick_win(start) { result is not none }
+
+  quick_win(start) else deep_win(start, tip_positions)
+}
 
 data Step { move: Move, moves_to_win: Int }
 
@@ -23,7 +33,7 @@ pub type Book {
 
   claim every position: Game {
     if @given_up.has(position) {
-      solver.find_win(position) is none and not solver.is_solved(position)
+      search_for_tip(position) is none and not has_quick_win(position)
     }
   }
 
@@ -39,11 +49,11 @@ pub fn Book.count_answer(edit self, position: Game) { @answered.add(position.lay
 // Looks for a win, unless one is known already. Returns whether this position now has a tip.
 pub fn Book.study(edit self, position: Game) -> Bool {
   claim result == (@tip(position) is not none) and identical(@answered, old @answered)
-  claim if solver.find_win(position) is not none { result or position.is_won() }
-  claim if solver.is_solved(position) { result or position.is_won() }
+  claim if search_for_tip(position) is not none { result or position.is_won() }
+  claim if has_quick_win(position) { result or position.is_won() }
 
   if @tip(position) is none and not @given_up.has(position) {
-    if solver.find_win(position) is some(moves) {
+    if search_for_tip(position) is some(moves) {
       @learn(position, moves)
     } else {
       @given_up.add(position)
@@ -69,7 +79,7 @@ pub fn Book.learn(edit self, start: Game, moves: [Move]) {
     route.push(after(route[at], move))
   }
 
-  if not route[moves.size].is_won() { panic("the solver's moves don't win") }
+  if not route[moves.size].is_won() { panic("the search's moves don't win") }
 
   var moves_to_win = 0
   for at, move in reverse moves {

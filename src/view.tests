@@ -7,7 +7,8 @@ import ./screens {
   Screen, Session, Tour, counted_name, down, enter, key_list, keys_for, press, status_after,
   status_of, tall_window, title_after, title_of, up, with_arrows,
 }
-import ./solver
+import ./quick_search { quick_win }
+import ./tips { search_for_tip }
 
 fn after(start: game.Game, keys: Str) -> game.Game {
   var state = playing(start)
@@ -340,7 +341,7 @@ fn expect_true_faces(screen: Str, shown: game.Game) {
 test "a deal can be won by keys, with every card showing its year" (number: deals.DealNumber) {
   set_time_limit(120s)
   var state = dealt(number), expected = deals.deal(number)
-  for move in solver.solve(state.game) else panic("every deal is solved") {
+  for move in quick_win(state.game) else panic("every deal is solved") {
     screen = press(edit state, keys_for(expected, move).join(""), tall_window).text()
     expected.play(move)
     expect state.game == expected
@@ -481,7 +482,7 @@ test "the way back stops at a win that the dealer's own solver misses" {
   var state = dealt(1)
   expect status_after(edit state, "dddddddt") == offer("2 moves")
   expect status_after(edit state, "{enter}t").starts_with("Tip: ") and state.game.cutoff == 2050
-  expect solver.solve(state.game) is none
+  expect quick_win(state.game) is none
 
   win = "41 h 3f 31 4f 4f 42 42 4f 1vv3 31 23 42 3vvv4 43 14 1f d 4f 32 41 1f 1f 1f 14 1f 21 1f 1f"
     + " 1f 1f 21 42 24 2f 2f 42 2f 2f 14 1f 41 14 1f 31 3f 43 2f 2f 2f 2f 1f 1f 1f 1f 1f 1f 2f 3f"
@@ -616,7 +617,7 @@ test "an opening whose win is too hard for t's search still has tips, and a way 
   set_time_limit(120s)
   (number, holds) = each((571, 0), (742, 1), (1123, 2))
   start = dealt(number, holds)
-  expect solver.find_win(start.game) is none
+  expect search_for_tip(start.game) is none
   for keys in ["", "dnur", "drd"] {
     var state = copy start
     expect status_after(edit state, keys + "t{enter}".repeat(300))

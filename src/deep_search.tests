@@ -3,21 +3,8 @@ import tasks
 import ./cards { Card }
 import ./deals
 import ./game { files_the_deck, position, scattered, shift, years_of }
-
-test "it digs out a buried card" {
-  start = position("51 91 61 | 53 71 | 56 63 | 58 66")
-  expect solve(start) is some(moves) and files_the_deck(start, moves)
-}
-
-test "it finds nothing where no card can move" {
-  expect solve(position("51 63 | 53 66 | 56 68 | 58 61")) is none
-}
-
-test "it holds the calendar back when a draw would lose" {
-  // The sixties can be filed only while they're earlier than the cards beneath them.
-  start = position("81 | 83 | 86 | 88", stock: "63 66 68 61")
-  expect solve(start)?.first() == :hold
-}
+import ./quick_search { quick_win }
+import ./tips { search_for_tip }
 
 // A slow model of the search for a win, which tries every move in every position until one is won.
 fn has_a_win(start: Game) -> Bool {
@@ -61,10 +48,10 @@ test "late in a game, the search finds a win exactly when a slow model does" {
   for seed in 0..300 {
     start = late_game(seed)
     if has_a_win(start) {
-      expect search(start, 20_000) is some(moves) and files_the_deck(start, moves)
+      expect deep_win(start, 20_000) is some(moves) and files_the_deck(start, moves)
       won += 1
     } else {
-      expect find_win(start) is none
+      expect search_for_tip(start) is none
       lost += 1
     }
   }
@@ -76,7 +63,7 @@ test "no win is found where a slow model finds none, though there are draws left
   var lost = deals.deal(20)
   for move in [Move.hold, :hold, :hold, shift(0, 1, 2)] { lost.play(move) }
 
-  expect not has_a_win(lost) and find_win(lost) is none
+  expect not has_a_win(lost) and search_for_tip(lost) is none
 }
 
 test "a win is found even if it takes nearly 20,000 positions" {
@@ -86,14 +73,14 @@ test "a win is found even if it takes nearly 20,000 positions" {
     stock: "96 81 31 61 03 86 58 66 98 91 08 16",
     cutoff: 2030,
   )
-  expect solve(start) is none and search(start, 19_500) is none
-  expect find_win(start) is some(moves) and files_the_deck(start, moves)
+  expect quick_win(start) is none and deep_win(start, 19_500) is none
+  expect search_for_tip(start) is some(moves) and files_the_deck(start, moves)
 }
 
 // A named deal's 200,000 positions have to fit in 250 MB.
 fn expect_small_search(start: Game) {
   limits = tasks.Limits { memory: 5000 * 1000 }
-  expect tasks.isolated(limits: limits, () => search(start, 5000)) succeeds
+  expect tasks.isolated(limits: limits, () => deep_win(start, 5000)) succeeds
 }
 
 test "a search takes under 1,000 bytes for each position that it may try" (
