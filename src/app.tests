@@ -42,7 +42,7 @@ test "undo takes back each move in turn, with its cutoff and its hold" (moves: L
   }
 
   state.undo()
-  expect state.notice == :nothing_to_undo and state.game == deals.deal(1)
+  expect state.notice == :nothing_to_undo and state.game == deals.opening_of(1)
 }
 
 test "undo goes back through a long sitting, with its retries and new deals" {

@@ -25,20 +25,21 @@ pub type Deal {
   claim @opening.holds_left == @opening.holds_at_start
 
   // A number never stands for different cards.
-  claim @opening.columns == deal(@number).columns and @opening.stock == deal(@number).stock
+  claim @opening.columns == opening_of(@number).columns
+    and @opening.stock == opening_of(@number).stock
 
 // The shuffles are chosen for three holds, and some can't be won with fewer. Returns none if no
 // win is found.
 pub fn Deal.find(number: DealNumber, holds: Holds) -> Frozen<Deal>? {
   claim if result is some(found) { found.number == number and found.opening.holds_left == holds }
   claim if holds == 3 { result is not none }
-  claim (result is not none) == any spendable in 0..=holds {
-    opening_and_win(number, spendable, opening_positions) is not none
-  }
+  claim (result is not none)
+    == any fewer in 0..=holds { Shuffle.numbered(number).thorough_win(fewer) is not none }
 
   // A hold needn't be spent, and a search with fewer may find a win that the others miss.
-  for spendable in reverse 0..holds + 1 {
-    if Deal.attempt(number, holds, spendable, opening_positions) is some(found) { return found }
+  shuffle = Shuffle.numbered(number)
+  for fewer in reverse 0..holds + 1 {
+    if shuffle.thorough_win(fewer) is some(win) { return shuffle.to_deal(holds, win) }
   }
 
   none
@@ -52,60 +53,65 @@ pub proof fn more_holds_never_hurt(number: DealNumber, fewer: Holds, more: Holds
   }
 }
 
-// Drawing another number is quicker than searching, so this goes by the quick search alone. It
-// doesn't try fewer holds, so that it keeps the same win, and the same tips, as `Deal.find` would.
+// Drawing another number is quicker than a deep search. This doesn't try fewer holds, so that it
+// keeps the same win, and the same tips, as `Deal.find` would.
 pub fn Deal.random(holds: Holds) -> Frozen<Deal> {
   claim result.opening.holds_left == holds
 
   loop {
-    number = 1 + Random.below(last_number)
-    if Deal.attempt(number, holds, spendable: holds, limit: 0) is some(found) { return found }
+    shuffle = Shuffle.numbered(1 + Random.below(last_number))
+    if shuffle.easy_win(holds) is some(win) { return shuffle.to_deal(holds, win) }
   }
 }
 
-// Looks for a win that spends at most `spendable` of the holds.
-fn Deal.attempt(number: DealNumber, holds: Holds, spendable: Holds, limit: Size) -> Frozen<Deal>? {
-  require spendable <= holds
-  claim if result is some(found) { found.number == number and found.opening.holds_left == holds }
-  claim if spendable == 3 { result is not none }
-  claim (result is not none) == (opening_and_win(number, spendable, limit) is not none)
-
-  (searched, win) = try opening_and_win(number, spendable, limit)
-  opening = searched.with_holds(holds)
-  if not wins(opening, win) { panic("the search's moves don't win") }
-  Frozen.of(Deal { number, opening, win })
-}
-
-// Tries the dealer's own win, then the quick search, and then a search of `limit` positions.
-fn opening_and_win(number: DealNumber, holds: Holds, limit: Size) -> (Game, List<Move>)? {
-  (full, full_win) = winnable_deal(number)
-  opening = full.with_holds(holds)
-  if wins(opening, full_win) { return (opening, full_win) }
-  (opening, try (quick_win(opening) else deep_win(opening, limit)))
-}
-
-// The same number always gives the same deal.
-pub fn deal(number: DealNumber) -> Game {
+// The cards that a number stands for, with three holds.
+pub fn opening_of(number: DealNumber) -> Game {
   claim can_be_won(result) and has_quick_win(result)
   claim result.stock.size == 28 and result.filed.is_empty()
   claim result.cutoff == 1950 and result.holds_left == 3
 
-  winnable_deal(number).0
+  Shuffle.numbered(number).opening
 }
 
-// Shuffles until the search finds a win. Its moves are replayed under the real rules, so a mistake
-// in the search can't pass off a deal that's impossible.
-fn winnable_deal(number: DealNumber) -> (Game, List<Move>) {
-  claim wins(result.0, result.1) and has_quick_win(result.0)
+// A number's cards with three holds, and the win that they were chosen for.
+type Shuffle { number: DealNumber, opening: Game, win: List<Move> }
+  claim @opening.stock.size == 28 and @opening.filed.is_empty()
+  claim @opening.cutoff == 1950 and @opening.holds_left == 3
+
+// Shuffles until the quick search finds a win. Any change to how it shuffles, or to the order of
+// `cards.deck`, changes the cards of numbered deals.
+fn Shuffle.numbered(number: DealNumber) -> Shuffle {
+  claim wins(result.opening, result.win) and has_quick_win(result.opening)
 
   var rng = random.new(number), order = cards.deck()
   loop {
     rng.shuffle(edit order)
     opening = Game.new(order)
-    moves = quick_win(opening) else continue
-    if not wins(opening, moves) { panic("the search's moves don't win") }
-    return (opening, moves)
+    win = quick_win(opening) else continue
+    if not wins(opening, win) { panic("the search's moves don't win") }
+    return Shuffle { number, opening, win }
   }
+}
+
+// Tries the shuffle's own win with this many holds, and then the quick search.
+fn Shuffle.easy_win(self, holds: Holds) -> List<Move>? {
+  start = @opening.with_holds(holds)
+  if wins(start, @win) { @win } else { quick_win(start) }
+}
+
+// Goes on to the deep search, if there's no easy win.
+fn Shuffle.thorough_win(self, holds: Holds) -> List<Move>? {
+  @easy_win(holds) else deep_win(@opening.with_holds(holds), opening_positions)
+}
+
+// The win is replayed under the real rules, so a mistake in a search can't pass off a deal that's
+// impossible.
+fn Shuffle.to_deal(self, holds: Holds, take win: List<Move>) -> Frozen<Deal> {
+  proved require @opening == opening_of(@number)
+
+  opening = @opening.with_holds(holds)
+  if not wins(opening, win) { panic("the search's moves don't win") }
+  Frozen.of(Deal { number: @number, opening, win })
 }
 
 fn wins(opening: Game, moves: [Move]) -> Bool {

@@ -19,9 +19,9 @@ test "the replay rejects moves that are illegal or that stop short" {
 
 test "a number keeps its deal" {
   stock = "46 63 31 61 48 03 93 91 78 36 13 11 26 53 83 66 96 18 73 76 23 21 51 56 43 16 06 86"
-  expect deal(1)
+  expect opening_of(1)
     == position("41 33 58 | 28 88 81 | 38 68 71 | 01 08 98", stock: stock, cutoff: 1950)
-  expect deal(2) != deal(1)
+  expect opening_of(2) != opening_of(1)
 }
 
 test "a random deal has its number's cards, and can be won with the holds that were asked for" {
@@ -30,7 +30,7 @@ test "a random deal has its number's cards, and can be won with the holds that w
   for _ in 0..50 {
     found = Deal.random(holds)
     expect found == numbered(found.number, holds)
-    full = deal(found.number)
+    full = opening_of(found.number)
     expect found.opening.columns == full.columns and found.opening.stock == full.stock
     expect found.opening.holds_left == holds and found.win.count(move => move is :hold) <= holds
     expect files_the_deck(found.opening, found.win)

@@ -60,7 +60,7 @@ test "late in a game, the search finds a win exactly when a slow model does" {
 }
 
 test "no win is found where a slow model finds none, though there are draws left" {
-  var lost = deals.deal(20)
+  var lost = deals.opening_of(20)
   for move in [Move.hold, :hold, :hold, shift(0, 1, 2)] { lost.play(move) }
 
   expect not has_a_win(lost) and search_for_tip(lost) is none
@@ -88,10 +88,10 @@ test "a search takes under 1,000 bytes for each position that it may try" (
   holds: game.Holds,
 ) {
   set_time_limit(120s)
-  expect_small_search(deals.deal(number).with_holds(holds))
+  expect_small_search(deals.opening_of(number).with_holds(holds))
 }
 
 test "a search is as small where each position has many moves" {
   (number, holds) = each((361_273, 0), (862_802, 2))
-  expect_small_search(deals.deal(number).with_holds(holds))
+  expect_small_search(deals.opening_of(number).with_holds(holds))
 }

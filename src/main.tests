@@ -178,7 +178,7 @@ fn expect_suit_colors(expected: [tui.Color; 4]) {
   Stdin.after(2s, "\x03")
   expect main() == 130
   screen = Screen.of(last_screen())
-  var shown = deals.deal(1)
+  var shown = deals.opening_of(1)
   shown.play(:draw)
   for column, pile in shown.columns {
     for at, card in pile {

@@ -148,7 +148,7 @@ fn shots(number: DealNumber, keys: [Text]) -> List<Shot> {
 }
 
 fn winning_keys(number: DealNumber) -> List<Text> {
-  var played = deals.deal(number), keys = List<Text>()
+  var played = deals.opening_of(number), keys = List<Text>()
   for move in quick_win(played) else panic("every deal is solved") {
     keys.append(keys_for(played, move))
     played.play(move)

@@ -17,7 +17,8 @@ fn moves_from(start: Game, book: Book) -> List<Move> {
 
 test "an opening has tips that win" (number: DealNumber) {
   var book = Book.new()
-  expect book.study(deals.deal(number)) and moves_from(deals.deal(number), book).size >= 47
+  expect book.study(deals.opening_of(number))
+    and moves_from(deals.opening_of(number), book).size >= 47
 }
 
 test "a lost or a won position has no tip, however often it's studied" {
@@ -52,7 +53,7 @@ test "two wins that cross in opposite directions make no circle" {
 test "a player who keeps straying from the tips leaves each earlier one as it was" {
   set_time_limit(120s)
   number = each(1..=4)
-  var rng = random.new(number), played = deals.deal(number), book = Book.new()
+  var rng = random.new(number), played = deals.opening_of(number), book = Book.new()
   var given = List<(Game, List<Move>)>()
   while book.study(played) and given.size < 100 {
     moves = moves_from(played, book)

@@ -114,9 +114,9 @@ test "r retries the deal and n starts another, and u brings back the game that w
   _ = press(edit state, "dh")
   left = copy state.game
   _ = press(edit state, "1r")
-  expect state.game == deals.deal(1) and state.hand is none
+  expect state.game == deals.opening_of(1) and state.hand is none
   _ = press(edit state, "n")
-  expect state.game == deals.deal(state.deal.number)
+  expect state.game == deals.opening_of(state.deal.number)
   expect press(edit state, "uu").text().contains("Deal 1\n") and state.game == left
 }
 
@@ -127,7 +127,7 @@ test "n gives a different deal each time, whose number is shown and is kept by r
     number = state.deal.number
     expect numbers.add(number) and screen.contains("Deal {number}\n")
     expect press(edit state, "dr").text().contains("Deal {number}, from the start.")
-    expect state.game == deals.deal(number)
+    expect state.game == deals.opening_of(number)
   }
 }
 
@@ -174,14 +174,15 @@ test "after the window grows, the first press of ↓ scrolls" {
 test "a window that's too small says so, and takes no moves that couldn't be seen" {
   var state = dealt(1)
   expect press(edit state, "d", size: each((78, 24), (80, 21))).text().contains("79 by 22")
-  expect state.game == deals.deal(1)
+  expect state.game == deals.opening_of(1)
   expect press(edit state, "", size: (79, 22)).text().contains("dim in stock")
 }
 
 test "? shows all of the rules in the smallest window, and the game waits behind them" {
   var state = dealt(1)
   screen = press(edit state, "?d", size: (79, 22)).text()
-  expect help.page(3).lines().all(line => screen.contains(line)) and state.game == deals.deal(1)
+  expect help.page(3).lines().all(line => screen.contains(line))
+    and state.game == deals.opening_of(1)
   expect press(edit state, each("?", "\x1b")).text().contains("CUTOFF")
 }
 
@@ -340,7 +341,7 @@ fn expect_true_faces(screen: Str, shown: game.Game) {
 
 test "a deal can be won by keys, with every card showing its year" (number: deals.DealNumber) {
   set_time_limit(120s)
-  var state = dealt(number), expected = deals.deal(number)
+  var state = dealt(number), expected = deals.opening_of(number)
   for move in quick_win(state.game) else panic("every deal is solved") {
     screen = press(edit state, keys_for(expected, move).join(""), tall_window).text()
     expected.play(move)
@@ -450,7 +451,7 @@ test "the question and the rules page leave a tip standing, and don't pass on t 
 test "a refused move withdraws a tip" {
   var state = dealt(20)
   expect status_after(edit state, "hhhth{enter}") == "You have no holds left."
-  expect state.game == after(deals.deal(20), "hhh")
+  expect state.game == after(deals.opening_of(20), "hhh")
 }
 
 fn offer(moves: Str) -> Text {
@@ -474,7 +475,7 @@ test "Stuck gives way to the way back, which is the same as pressing u that ofte
   expect status_after(edit state, enter) == stuck and state.game == by_hand.game
   expect Screen.of(press(edit state, "t{enter}")) == Screen.of(press(edit by_hand, "uuu"))
   expect state.game.cutoff == 2030 and state.game.draws_left() == 3
-  expect status_after(edit state, "uuuu") == "Undone." and state.game == deals.deal(15)
+  expect status_after(edit state, "uuuu") == "Undone." and state.game == deals.opening_of(15)
   expect status_after(edit state, "u") == "There's nothing to undo."
 }
 
