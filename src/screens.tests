@@ -3,16 +3,19 @@
 import random
 import extra/term_ui as ui
 import extra/tui { Frame, Style }
-import ./app { App, dealt }
+import ./app { App, dealt, playing }
 import ./cards { Card }
 import ./controls { Controls }
 import ./deals { DealNumber }
-import ./game { Game, Move }
+import ./game { Game, Move, shift }
 import ./quick_search { quick_win }
 
 pub const up = "\x1b[A"
 pub const down = "\x1b[B"
 pub const enter = "\r"
+
+pub const question_line = "Quit this game? Press y to quit, or any other key to play on."
+pub const stuck_line = "Stuck: no more cards can be filed. Press t for the way back, or r to retry."
 
 // Tall enough for a column of the whole deck.
 pub const tall_window = (80, 47)
@@ -63,6 +66,52 @@ pub fn title_of(frame: Frame) -> Text {
 pub fn status_after(edit state: App, keys: Str) -> Text { status_of(press(edit state, keys)) }
 
 pub fn title_after(edit state: App, keys: Str) -> Text { title_of(press(edit state, keys)) }
+
+pub fn game_after(start: Game, keys: Str) -> Game {
+  var state = playing(start)
+  _ = press(edit state, keys)
+  state.game
+}
+
+pub fn quits(start: App, keys: Str, size: (Int, Int) = (80, 24)) -> Bool {
+  var session = Session.new(size), state = copy start
+  _ = session.press(edit state, keys)
+  session.has_quit()
+}
+
+pub fn press_t_and_enter(edit state: App) {
+  expect status_after(edit state, "t").starts_with("Tip: ")
+  _ = press(edit state, enter)
+}
+
+// The cards that the screen shows in a column, as in "♠ 1961".
+pub fn faces_on_screen(screen: Str, column: Int) -> List<Text> {
+  screen.lines().filter_map(line => {
+    chars = line.char_list()
+    left = column * 12 + 2
+    if chars.size < left + 6 or not "│╭".char_list().has(chars[left - 2]) { return none }
+    if not "♠♥♣♦".char_list().has(chars[left]) { return none }
+    chars[left..left + 6].map(char => "{char}").join("")
+  })
+}
+
+// Reads a tip as a player would, and returns the move that it names.
+pub fn move_in(tip: Str, shown: Game) -> Move {
+  var named = Map<Text, Move>.of_pairs([("draw", :draw), ("hold", :hold)])
+  for from, pile in shown.columns {
+    card = pile.last() else continue
+    named["file {counted_name(card, shown)} from column {from + 1}"] = :file(from)
+    for count in 1..=pile.size {
+      amount = if count == 1 { "1 card" } else { "{count} cards" }
+      for to in 0..4 {
+        named["move {amount} from column {from + 1} to column {to + 1}"] = shift(from, count, to)
+      }
+    }
+  }
+
+  words = tip.strip_prefix("Tip: ")?.strip_suffix(". Press Enter to play it.") else panic("no tip")
+  named.get(words) else panic("no such move")
+}
 
 // In a long line of keys, v stands for the down arrow.
 pub fn with_arrows(keys: Str) -> Text { keys.replace("v", down) }

@@ -2,30 +2,25 @@
 import screen_io { ScreenIo }
 import ./app { after_asking, dealt, expect_tips_to_win, playing }
 import ./deals
-import ./game { long_column, position, shift }
-import ./screens {
-  Screen, Session, Tour, counted_name, down, enter, key_list, keys_for, press, status_after,
-  status_of, tall_window, title_after, title_of, up, with_arrows,
-}
+import ./game { long_column, position }
 import ./quick_search { quick_win }
+import ./screens {
+  Screen, Session, Tour, counted_name, down, enter, faces_on_screen, game_after, key_list, keys_for,
+  move_in, press, press_t_and_enter, question_line, quits, status_after, status_of, stuck_line,
+  tall_window, title_after, title_of, up, with_arrows,
+}
 import ./tips { search_for_tip }
 
-fn after(start: game.Game, keys: Str) -> game.Game {
-  var state = playing(start)
-  _ = press(edit state, keys)
-  state.game
-}
-
-fn screen_after(start: game.Game, keys: Str) -> Text {
+fn screen_after(start: Game, keys: Str) -> Text {
   var state = playing(start)
   press(edit state, keys).text()
 }
 
 test "two keys move as much of a run as fits" {
   start = position("01 91 61 | 81 | | 53")
-  expect after(start, "12") == position("01 91 | 81 61 | | 53")
-  expect after(start, "13") == position("| 81 | 01 91 61 | 53")
-  expect after(start, each("14", "11", "3")) == start
+  expect game_after(start, "12") == position("01 91 | 81 61 | | 53")
+  expect game_after(start, "13") == position("| 81 | 01 91 61 | 53")
+  expect game_after(start, each("14", "11", "3")) == start
 }
 
 const play_key_names = ["1", "2", "3", "4", "f", "d", "h", "u", "r", "t", enter, "\x1b", up, down]
@@ -65,9 +60,9 @@ test "each key does its own action and no other, with or without cards lifted" {
 
 test "the arrows choose how much to lift, within the run" {
   start = position("53 01 91 61 |||")
-  expect after(start, "1{down}2") == position("53 01 | 91 61 ||")
-  expect after(start, "1{down.repeat(5)}2") == position("53 01 91 | 61 ||")
-  expect after(start, "1{down}{up.repeat(5)}2") == position("53 | 01 91 61 ||")
+  expect game_after(start, "1{down}2") == position("53 01 | 91 61 ||")
+  expect game_after(start, "1{down.repeat(5)}2") == position("53 01 91 | 61 ||")
+  expect game_after(start, "1{down}{up.repeat(5)}2") == position("53 | 01 91 61 ||")
 }
 
 test "Esc puts the lifted cards back" {
@@ -78,9 +73,10 @@ test "Esc puts the lifted cards back" {
 
 test "f files from the lifted column, or else from the first that can" {
   start = position("71 | 61 | 53 |")
-  expect after(start, "f") == after(start, "2f") and after(start, "f").columns[1].is_empty()
-  expect after(start, "3f").columns[2].is_empty()
-  expect after(start, "1f") == start
+  expect game_after(start, "f") == game_after(start, "2f")
+    and game_after(start, "f").columns[1].is_empty()
+  expect game_after(start, "3f").columns[2].is_empty()
+  expect game_after(start, "1f") == start
 }
 
 test "a draw shows the new years, and an edge where the run broke" {
@@ -201,119 +197,13 @@ test "only q gets past the rules page or a window that's too small" {
   expect session.has_quit()
 }
 
-const asked = "Quit this game? Press y to quit, or any other key to play on."
-
-fn quits(start: App, keys: Str, size: (Int, Int) = (80, 24)) -> Bool {
-  var session = Session.new(size), state = copy start
-  _ = session.press(edit state, keys)
-  session.has_quit()
-}
-
-test "q quits at once if there's nothing to undo, or the game is won" {
-  expect quits(dealt(1), each("q", "duq", "1q", "12q", "?q"))
-  expect quits(playing(position("61 |||")), "fq")
-}
-
-test "otherwise q asks, and y or Y quits" {
-  keys = each("f", "12", "r", "n", "f?", "ffu", "ffn")
-  start = playing(position("81 61 |||"))
-  expect not quits(start, "{keys}q") and quits(start, "{keys}q{each("y", "Y")}")
-}
-
-test "the key that withdraws the question doesn't make its move, and y alone does nothing" {
-  var session = Session.new(), state = dealt(1)
-  expect status_of(session.press(edit state, "dq")) == asked
-  frame = session.press(edit state, "d")
-  screen = frame.text()
-  expect state.game.cutoff == 1970 and screen.contains("DRAWS  6")
-  expect status_of(frame) == "1950–1969 rolled over to 2050–2069. 1 run broke."
-  expect session.press(edit state, "qqy").text() == screen and not session.has_quit()
-  _ = session.press(edit state, "qy")
-  expect session.has_quit()
-}
-
-test "Esc withdraws the question, and leaves the cards lifted" {
-  var state = dealt(1)
-  expect press(edit state, "d3q\x1b").text().contains("\n1 card lifted.")
-  faces = faces_on_screen(press(edit state, "4").text(), 3)
-  expect faces.last_items(2).join(" ") == "♠ 2061 ♠ 2031"
-}
-
-// Each ASCII key but Ctrl-C, and then the arrows, é, F1, Delete, Shift-Tab and Ctrl-Up.
-fn keyboard() -> List<Text> {
-  ascii = List.filled_by(128, code => "{Char(u8(code))}").filter(key => key != "\x03")
-  ascii + [up, down, "\x1b[C", "\x1b[D", "é", "\x1bOP", "\x1b[3~", "\x1b[Z", "\x1b[1;5A"]
-}
-
-// A game with a rollover, lifted cards, a refusal, a scrolled column or the rules on the screen.
-fn each_game_in_progress() -> App {
-  var state = playing(long_column(30, in_stock: 4))
-  _ = press(edit state, each("d", "d1", "dd", "d{up.repeat(5)}", "d1?"))
-  state
-}
-
-test "no single key but Ctrl-C ends a game in progress" {
-  start = each_game_in_progress()
-  size = each((79, 22), (70, 10))
-  ScreenIo.suspend.answer_next(:resumed)  // This is for Ctrl-Z.
-  for key in keyboard() { expect not quits(start, key, size) }
-}
-
-test "after q, any key but y leaves the game and the screen just as they were" {
-  before = each_game_in_progress()
-  var session = Session.new(each((79, 22), (70, 10))), state = copy before
-  screen = Screen.of(session.press(edit state, ""))
-  for key in keyboard().filter(name => name != "y" and name != "Y") {
-    expect session.press(edit state, "q").text().contains(asked)
-    expect Screen.of(session.press(edit state, key)) == screen
-    expect state == before and not session.has_quit()
-  }
-}
-
-test "a pasted y isn't an answer" {
-  var session = Session.new(), state = dealt(1)
-  expect session.press(edit state, "dq\x1b[200~y\x1b[201~").text().contains(asked)
-  expect not session.has_quit()
-}
-
-test "the question takes the place of the status line's message, and of nothing else" {
-  var state = dealt(1)
-  before = Screen.of(press(edit state, each("d", "d3", "d12")))
-  asking = Screen.of(press(edit state, "q"))
-  expect asking.text(0, 22, 80).trim_end() == asked and asking.rows[22][0].style.color == :usual
-  expect asking.rows[..22] == before.rows[..22] and asking.rows[23] == before.rows[23]
-}
-
-test "the question fits below the rules, which are still open after Esc" {
-  var state = dealt(1)
-  rules = press(edit state, "d?", size: (79, 22)).text()
-  expect press(edit state, "q", size: (79, 22)).text().trim_end() == "{help.page(3)}\n{asked}"
-  expect press(edit state, "\x1b", size: (79, 22)).text() == rules
-}
-
-test "resizing leaves the question standing, and a small window shows as much of it as fits" {
-  var session = Session.new(), state = dealt(1)
-  _ = session.press(edit state, each("dq", "d?q"))
-  for size in [(70, 10), (61, 1), (20, 4), (200, 60), (79, 22)] {
-    session.resize(size)
-    expect session.press(edit state, "").text().replace("\n", " ").contains(asked)
-  }
-
-  session.resize((20, 1))
-  expect session.press(edit state, "").text().starts_with("Quit this game?")
-  _ = session.press(edit state, "y")
-  expect session.has_quit()
-}
-
-const stuck = "Stuck: no more cards can be filed. Press t for the way back, or r to retry."
-
 test "a real game's dead end of 3,089 positions is announced, before and after the question" {
   keys = "34 13 14 13 h 13 23 d 14 23 4v2 24 h 42 4v3 34 2v1 12 h 24 2vv4 4v2 24 4vvv2 24"
     + " d 41 13 d 32 d 24 21 24"
   var state = dealt(19635)
-  expect status_after(edit state, with_arrows(keys)) == stuck
-  expect status_after(edit state, "q") == asked
-  expect status_after(edit state, "u") == stuck
+  expect status_after(edit state, with_arrows(keys)) == stuck_line
+  expect status_after(edit state, "q") == question_line
+  expect status_after(edit state, "u") == stuck_line
 }
 
 test "a win is stamped with the year" {
@@ -321,18 +211,7 @@ test "a win is stamped with the year" {
   expect not screen_after(position("81 61 |||"), "f").contains("RECORDS OFFICE")
 }
 
-// The cards that the screen shows in a column, as in "♠ 1961".
-fn faces_on_screen(screen: Str, column: Int) -> List<Text> {
-  screen.lines().filter_map(line => {
-    chars = line.char_list()
-    left = column * 12 + 2
-    if chars.size < left + 6 or not "│╭".char_list().has(chars[left - 2]) { return none }
-    if not "♠♥♣♦".char_list().has(chars[left]) { return none }
-    chars[left..left + 6].map(char => "{char}").join("")
-  })
-}
-
-fn expect_true_faces(screen: Str, shown: game.Game) {
+fn expect_true_faces(screen: Str, shown: Game) {
   for column, pile in shown.columns {
     expected = pile.map(card => counted_name(card, shown))
     expect faces_on_screen(screen, column) == expected
@@ -368,24 +247,6 @@ test "whatever keys are pressed, each card shows its year and no message is cut"
 // In deal 20 after three holds, where the other two legal moves lose.
 const only_good_move = "Tip: move 1 card from column 2 to column 4. Press Enter to play it."
 
-// Reads a tip as a player would, and returns the move that it names.
-fn move_in(tip: Str, shown: game.Game) -> game.Move {
-  var named = Map<Text, game.Move>.of_pairs([("draw", :draw), ("hold", :hold)])
-  for from, pile in shown.columns {
-    card = pile.last() else continue
-    named["file {counted_name(card, shown)} from column {from + 1}"] = :file(from)
-    for count in 1..=pile.size {
-      amount = if count == 1 { "1 card" } else { "{count} cards" }
-      for to in 0..4 {
-        named["move {amount} from column {from + 1} to column {to + 1}"] = shift(from, count, to)
-      }
-    }
-  }
-
-  words = tip.strip_prefix("Tip: ")?.strip_suffix(". Press Enter to play it.") else panic("no tip")
-  named.get(words) else panic("no such move")
-}
-
 test "t and Enter in turn win a deal, by the moves that the tips name" {
   var state = dealt(each(1, 19635, 999_999))
   taken = expect_tips_to_win(edit state, (edit now) => {
@@ -400,11 +261,6 @@ test "t and Enter in turn win a deal, by the moves that the tips name" {
   for key in ["t", enter] {
     expect status_after(edit state, key).starts_with("The whole deck is filed") and state == won
   }
-}
-
-fn press_t_and_enter(edit state: App) {
-  expect status_after(edit state, "t").starts_with("Tip: ")
-  _ = press(edit state, enter)
 }
 
 test "Enter plays a tip once, and after u the same tip is given" {
@@ -425,7 +281,7 @@ test "Enter moves just the cards that the tip names, even if more would fit" {
   before = copy state.game
   _ = press(edit state, enter)
   expect state.game.columns[0].size == before.columns[0].size + 1
-  expect after(before, "31").columns[0].size > state.game.columns[0].size
+  expect game_after(before, "31").columns[0].size > state.game.columns[0].size
 }
 
 test "t puts lifted cards back, and a draw by Enter reports its rollover" {
@@ -445,13 +301,13 @@ test "the question and the rules page leave a tip standing, and don't pass on t 
   }
 
   _ = session.press(edit state, enter)
-  expect state.game == after(before.game, "24")
+  expect state.game == game_after(before.game, "24")
 }
 
 test "a refused move withdraws a tip" {
   var state = dealt(20)
   expect status_after(edit state, "hhhth{enter}") == "You have no holds left."
-  expect state.game == after(deals.opening_of(20), "hhh")
+  expect state.game == game_after(deals.opening_of(20), "hhh")
 }
 
 fn offer(moves: Str) -> Text {
@@ -468,18 +324,18 @@ test "after a losing move, t offers to undo it, and then gives a tip" {
 
 test "Stuck gives way to the way back, which is the same as pressing u that often" {
   var state = dealt(15)
-  expect status_after(edit state, "ddddddd") == stuck
+  expect status_after(edit state, "ddddddd") == stuck_line
   expect status_after(edit state, "t") == offer("3 moves")
   var by_hand = copy state
-  expect status_after(edit state, "\x1b") == stuck
-  expect status_after(edit state, enter) == stuck and state.game == by_hand.game
+  expect status_after(edit state, "\x1b") == stuck_line
+  expect status_after(edit state, enter) == stuck_line and state.game == by_hand.game
   expect Screen.of(press(edit state, "t{enter}")) == Screen.of(press(edit by_hand, "uuu"))
   expect state.game.cutoff == 2030 and state.game.draws_left() == 3
   expect status_after(edit state, "uuuu") == "Undone." and state.game == deals.opening_of(15)
   expect status_after(edit state, "u") == "There's nothing to undo."
 }
 
-test "the way back stops at a win that the dealer's own solver misses" {
+test "the way back stops at a win that the quick search misses" {
   var state = dealt(1)
   expect status_after(edit state, "dddddddt") == offer("2 moves")
   expect status_after(edit state, "{enter}t").starts_with("Tip: ") and state.game.cutoff == 2050
@@ -551,7 +407,7 @@ test "the key line and the rules tell of t in the smallest window" {
   expect press(edit state, "", size: (79, 22)).text().lines()[21]
     == "1-4 move  f file  d draw  h hold  t tip  u undo  r retry  n new  ? help  q quit"
   rules = press(edit state, "d?q", size: (79, 22)).text()
-  expect rules.contains("\nt      get a tip") and rules.lines()[21] == asked
+  expect rules.contains("\nt      get a tip") and rules.lines()[21] == question_line
 }
 
 test "the rules page gives the number of holds, and its other lines stay the same" {
