@@ -17,6 +17,10 @@ pub const enter = "\r"
 pub const question_line = "Quit this game? Press y to quit, or any other key to play on."
 pub const stuck_line = "Stuck: no more cards can be filed. Press t for the way back, or r to retry."
 
+pub fn offer(moves: Str) -> Text {
+  "No win found from here. Press Enter to undo {moves}, to where there is one."
+}
+
 // Tall enough for a column of the whole deck.
 pub const tall_window = (80, 47)
 
