@@ -24,6 +24,8 @@ pub fn offer(moves: Str) -> Text {
 // Tall enough for a column of the whole deck.
 pub const tall_window = (80, 47)
 
+// Pressing keys
+
 // A window with no terminal. It keeps the keys that are waiting, and whether the game has quit.
 pub data Session { window: ui.Session, controls: Controls }
 
@@ -60,13 +62,6 @@ pub fn press(edit state: App, keys: Str, size: (Int, Int) = (80, 24)) -> Frame {
   session.press(edit state, keys)
 }
 
-pub fn status_of(frame: Frame) -> Text { frame.text().lines()[frame.rows - 2] }
-
-// The right end of the title bar, as in "Deal 20, 1 tip".
-pub fn title_of(frame: Frame) -> Text {
-  frame.text().lines()[0].trim_prefix("The Wrong Century Patience").trim()
-}
-
 pub fn status_after(edit state: App, keys: Str) -> Text { status_of(press(edit state, keys)) }
 
 pub fn title_after(edit state: App, keys: Str) -> Text { title_of(press(edit state, keys)) }
@@ -86,6 +81,34 @@ pub fn quits(start: App, keys: Str, size: (Int, Int) = (80, 24)) -> Bool {
 pub fn press_t_and_enter(edit state: App) {
   expect status_after(edit state, "t").starts_with("Tip: ")
   _ = press(edit state, enter)
+}
+
+// In a long line of keys, v stands for the down arrow.
+pub fn with_arrows(keys: Str) -> Text { keys.replace("v", down) }
+
+pub fn key_list(keys: Str) -> List<Text> { keys.words().map(key => copy key) }
+
+// The keys for a move, which lift the whole run and then put back what's to stay.
+pub fn keys_for(start: Game, move: Move) -> List<Text> {
+  match move {
+    :shift(shift) => {
+      var keys: List<Text> = ["{shift.from + 1}"]
+      for _ in shift.count..start.run_size(shift.from) { keys.push(down) }
+      keys + ["{shift.to + 1}"]
+    }
+    :file(column) => ["{column + 1}", "f"]
+    :draw => ["d"]
+    :hold => ["h"]
+  }
+}
+
+// Reading the screen
+
+pub fn status_of(frame: Frame) -> Text { frame.text().lines()[frame.rows - 2] }
+
+// The right end of the title bar, as in "Deal 20, 1 tip".
+pub fn title_of(frame: Frame) -> Text {
+  frame.text().lines()[0].trim_prefix("The Wrong Century Patience").trim()
 }
 
 // The cards that the screen shows in a column, as in "♠ 1961".
@@ -117,46 +140,6 @@ pub fn move_in(tip: Str, shown: Game) -> Move {
   named.get(words) else panic("no such move")
 }
 
-// In a long line of keys, v stands for the down arrow.
-pub fn with_arrows(keys: Str) -> Text { keys.replace("v", down) }
-
-pub fn key_list(keys: Str) -> List<Text> { keys.words().map(key => copy key) }
-
-// The keys for a move, which lift the whole run and then put back what's to stay.
-pub fn keys_for(start: Game, move: Move) -> List<Text> {
-  match move {
-    :shift(shift) => {
-      var keys: List<Text> = ["{shift.from + 1}"]
-      for _ in shift.count..start.run_size(shift.from) { keys.push(down) }
-      keys + ["{shift.to + 1}"]
-    }
-    :file(column) => ["{column + 1}", "f"]
-    :draw => ["d"]
-    :hold => ["h"]
-  }
-}
-
-// Works a card's year out by counting up from the cutoff.
-pub fn counted_year(card: Card, cutoff: Int) -> Int {
-  var year = cutoff
-  while year % 100 != card.digits { year += 1 }
-  year
-}
-
-// A card's face, as in "♠ 1961".
-pub fn counted_name(card: Card, shown: Game) -> Text {
-  "{card.suit.symbol} {counted_year(card, shown.cutoff)}"
-}
-
-pub fn goes_on(card: Card, below: Card, cutoff: Int) -> Bool {
-  card.suit == below.suit and counted_year(card, cutoff) < counted_year(below, cutoff)
-}
-
-pub fn is_next_to_file(card: Card, shown: Game) -> Bool {
-  unfiled = cards.deck().filter(other => other.suit == card.suit and not shown.filed.has(other))
-  unfiled.min_by(other => counted_year(other, shown.cutoff)) == card
-}
-
 pub data Cell { char: Char, style: Style }
 pub data Screen { rows: List<List<Cell>> }
 
@@ -181,6 +164,31 @@ pub fn Screen.cells(self, left: Int, row: Int, width: Int) -> [Cell] {
 pub fn Screen.text(self, left: Int, row: Int, width: Int) -> Text {
   @cells(left, row, width).map(cell => "{cell.char}").join("")
 }
+
+// A slow model of the years
+
+// Works a card's year out by counting up from the cutoff.
+pub fn counted_year(card: Card, cutoff: Int) -> Int {
+  var year = cutoff
+  while year % 100 != card.digits { year += 1 }
+  year
+}
+
+// A card's face, as in "♠ 1961".
+pub fn counted_name(card: Card, shown: Game) -> Text {
+  "{card.suit.symbol} {counted_year(card, shown.cutoff)}"
+}
+
+pub fn goes_on(card: Card, below: Card, cutoff: Int) -> Bool {
+  card.suit == below.suit and counted_year(card, cutoff) < counted_year(below, cutoff)
+}
+
+pub fn is_next_to_file(card: Card, shown: Game) -> Bool {
+  unfiled = cards.deck().filter(other => other.suit == card.suit and not shown.filed.has(other))
+  unfiled.min_by(other => counted_year(other, shown.cutoff)) == card
+}
+
+// Tours of whole games
 
 // What's on the screen after a key, and the cutoff from before the player's last action.
 pub data Shot { state: App, screen: Screen, earlier_cutoff: Int }
