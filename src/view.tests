@@ -1,11 +1,11 @@
 // What the screen shows, on examples and through whole games.
-import ./app { dealt, playing }
+import ./app { dealt, expect_tips_to_win, playing }
 import ./deals
 import ./game { long_column, position }
 import ./quick_search { quick_win }
 import ./screens {
-  Screen, counted_name, down, enter, faces_on_screen, key_list, keys_for, press, question_line,
-  status_after, stuck_line, tall_window, up, with_arrows,
+  Screen, counted_name, down, enter, faces_on_screen, key_list, keys_for, press, press_t_and_enter,
+  question_line, quits, status_after, stuck_line, tall_window, up, with_arrows,
 }
 
 fn screen_after(start: Game, keys: Str) -> Text {
@@ -77,6 +77,20 @@ test "whatever keys are pressed, each card shows its year and no message is cut"
     expect_true_faces(screen, state.game)
     expect not screen.contains("…")
   }
+}
+
+test "README.md's first game runs as shown" {
+  var state = dealt(1)
+  expect status_after(edit state, "f") == "Filed ♦ 1958."
+  expect status_after(edit state, "3").starts_with("1 card lifted.")
+  expect faces_on_screen(press(edit state, "2").text(), 1)[2..].join(" ") == "♠ 1981 ♠ 1971"
+  expect status_after(edit state, "d") == "1950–1969 rolled over to 2050–2069. 1 run broke."
+  expect faces_on_screen(press(edit state, "").text(), 2).join(" ") == "♦ 2038 ♦ 2068 ♠ 2031"
+  expect status_after(edit state, "uf") == "Filed ♦ 1968."
+  expect status_after(edit state, "t")
+    == "Tip: move 2 cards from column 4 to column 3. Press Enter to play it."
+  expect_tips_to_win(edit state, press_t_and_enter)
+  expect quits(state, "q")
 }
 
 // The status line
