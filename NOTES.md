@@ -1,8 +1,5 @@
 # Notes
 
-## Open questions about the spec
-None.
-
 ## Rules that must always hold
 1. The year on a card is the one that the cutoff gives it now, and it's the year that every move is
    judged by.
@@ -30,56 +27,36 @@ None.
 17. Apart from Ctrl-C, how fast I type while t is looking never changes the game or t's answers.
 
 ## Other rules that a player would notice
-- A card goes on a later one only if their suits match.
-- The card that's due is the earliest unfiled one of its suit, by today's cutoff, counting the stock.
-  So a rollover changes which card is due, and what's already filed never blocks a suit.
-- A draw moves the cutoff 20 years.
-- A hold is a draw that leaves the cutoff where it is. There are three to a deal, or the 0 to 3 that
-  `--holds` gives, through retries and new deals until I quit.
-- With fewer than three holds, a deal that I name is refused if no win is found with that many or any
-  fewer, whether it's lost or its win is too hard to find. A line on standard error says so, and the
-  screen isn't taken over. A random deal is never refused: numbers are drawn until one has a win
-  that's quick to find.
-- Starting or refusing a deal takes under 250 MB, and about five seconds at most.
-- The sidebar has a circle for each hold that the deal began with, and the rules page gives that number.
-- A draw is allowed at any time, even with an empty column. The stock is gone through only once.
-- Nothing is filed automatically, since a card may be more use on the table after it rolls over.
-- A filed card comes back only by undo.
-- Undo has no limit, and goes back through retries and new deals, so neither asks first.
-- Nothing is saved, for now.
-- q quits at once if the game is won or there's nothing to undo. Otherwise it asks first: on the
-  status line, below the rules, or in place of the notice that the window is too small.
-- y or Y answers the question by quitting. Any other key but Ctrl-C, even q or Ctrl-Z, withdraws it
-  and does nothing else. Resizing leaves it standing, and so does a paste, or a key that the
-  terminal library doesn't know, such as the keypad's 5 without Num Lock.
-- Ctrl-C never asks.
-- After quitting or Ctrl-C, a line such as "That was deal 19635." on standard output names the deal
-  that was on the table. With fewer than three holds, it's "That was deal 20, with 2 holds.", by how
-  many the deal began with. Nothing is printed after a signal.
-- A refused move puts the lifted cards back, and says why.
-- The cards that the last draw rolled over have their century highlighted until the next action.
-- A dead end is a position where the stock is empty and no shifting of cards would let another be
-  filed. With over 20,000 positions to try, it isn't announced.
-- With 16 colors, ♠ is blue, ♥ red, ♣ green and ♦ yellow. With more, they're hues from the palette
-  of 256.
-- Lifting, a move, undo, a fresh start or t scrolls long columns back to their uncovered ends.
-- For tips and their count, a position is the columns, the stock, the cutoff and the holds. The order
-  in which cards were filed doesn't matter.
-- A position's tip never changes. The same deal and keys always give the same answers, whatever was
-  asked in other deals.
-- t puts any lifted cards back, and names no card in the stock. In a won game it does nothing.
-- t's answer takes the place of the status line's message, even "Stuck". Scrolling, resizing, the
+- **Moves.** A draw is allowed even with an empty column. Nothing is filed automatically, and a filed
+  card comes back only by undo. A refused move puts the lifted cards back, and says why.
+- **Undo** has no limit, and goes back through retries and new deals, so neither asks first.
+- **Holds.** The sidebar's circles, the rules page and the parting line go by how many holds the deal
+  began with. With fewer than three, that line is like "That was deal 20, with 2 holds."
+- **Quitting.** q's question is on the status line, below the rules, or in place of the notice that
+  the window is too small. y or Y quits. Any other key but Ctrl-C, even q or Ctrl-Z, withdraws it and
+  does nothing else. Resizing leaves it standing, and so does a paste, or a key that the terminal
+  library doesn't know.
+- **Exiting.** The code is 0 after quitting and 130 after Ctrl-C, and then the parting line, on standard
+  output, names the deal that was on the table. Nothing is printed after a signal. The code is 1
+  without a terminal, or with input or output redirected. It's 2 for a bad deal number, a bad or missing
+  number of holds, or a refused deal, which is reported on standard error without taking over the screen.
+- **The columns.** The cards that the last draw rolled over have their century highlighted until the
+  next action. Lifting, a move, undo, a fresh start or t scrolls long columns back to their uncovered ends.
+- **Colors.** With 16 colors, ♠ is blue, ♥ red, ♣ green and ♦ yellow. With more, they're hues from the
+  palette of 256.
+- **The rules page and a window that's too small** take no moves, and ignore t and Enter.
+- **Asking.** t puts any lifted cards back, and names no card in the stock. In a won game it does nothing.
+- **Positions.** For tips and their count, a position is the columns, the stock, the cutoff and the
+  holds, whatever the order of the filed cards. The same deal and keys always give the same answers,
+  whatever was asked in other deals.
+- **The way back.** A win that t finds while looking back gives a tip to each later position that it
+  passes through, even the one on the table. The way back can end at one of those, or where the tip is
+  to move cards back.
+- **t's answer** takes the place of the status line's message, even "Stuck". Scrolling, resizing, the
   rules page and the quit question leave it standing. Esc, lifting, any move (even a refused one), u,
   r and n withdraw it. With no answer standing, Enter does nothing.
-- If a win that t finds while looking back passes through a later position, that one has a tip too.
-  So the way back ends there, or t gives a tip after all if it's the position on the table.
-- Where t finds no other win after a move that can be reversed, its tip is to move the cards back. The
-  way back can end at such a position.
-- Within half a second of t, the status line has its answer or "Looking for a win…".
-- Keys that are pressed while t is looking, even Ctrl-Z, wait until it has answered, and then act in
-  order. Each goes by the size that the window had when it was pressed. Ctrl-C doesn't wait: it ends
-  the game within half a second, and drops the keys that are waiting.
-- The rules page and a small window ignore both t and Enter.
-- A window that's too small takes no moves until it's enlarged.
-- It exits with 0 after quitting, 130 after Ctrl-C, 1 without a terminal or with its input or output
-  redirected, and 2 for a bad deal number, a bad or missing number of holds, or a deal that's refused.
+- **Keys that wait** for t's answer, as even Ctrl-Z does, go by the size that the window had when they
+  were pressed. Ctrl-C drops them.
+- **Limits.** Starting or refusing a deal takes under 250 MB, and about five seconds at most. Within
+  half a second of t, the status line has its answer or "Looking for a win…". While t is looking or
+  keys are waiting, Ctrl-C ends the game within half a second.
