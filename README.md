@@ -92,7 +92,8 @@ Of the first 10,000 deals, it refuses 3 with two holds, 25 with one and 280 with
 do have a win, which takes a longer search.
 
 ## What's proved
-`stet prove` shows that these hold in every game.
+`stet prove` shows that the game's actions always keep these rules. It doesn't cover the keyboard, the
+drawing or the command line.
 
 - **Years.** A card's year is the one with its two digits in the hundred years from the cutoff.
 - **Moves.** A move is accepted exactly when the rules allow it, by those years, and does just what
@@ -120,6 +121,6 @@ the real rules before it's used. It's proved that no deal or tip skips that chec
 - The screen shows the right years, boxes, marks, colors and messages.
 - The searches find the wins and the dead ends that they should, and t goes on until it has answered.
 - Moves that can be reversed keep a tip that you hadn't yet asked for.
-- Numbered deals stay the same from one version to the next.
+- The first 100 deals stay the same from one version to the next.
 - The command line, the parting line and the exit codes are right, and the terminal is put back.
 - The game doesn't crash or hang, and it keeps to the limits on time and memory in NOTES.md.
