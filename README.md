@@ -10,6 +10,7 @@ the newest, right where they lie.
     │  file!  │        ╭─♥ 2033 ─╮    the card that was drawn
     ╰─────────╯        │         │
                        ╰─────────╯
+
 ## Building and running it
     stet build
     tmp/main                # a random deal
